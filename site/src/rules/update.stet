@@ -1,0 +1,23 @@
+import ./clock { Minute }
+
+// An order goes through these stages from top to bottom. `lifetime` is how many minutes the news
+// stays useful, and `worth` is how much it matters that the customer hears it.
+pub table Stage | label: Str       | lifetime: Int | worth: Int {
+  accepted      | "Order accepted" | 180           | 1
+  packed        | "Packed"         | 150           | 1
+  on_the_way    | "On the way"     | 90            | 3
+  arriving      | "Rider arriving" | 25            | 5
+  delivered     | "Delivered"      | 120           | 1
+}
+
+// A push is free, but needs mobile data. A text costs money, and only needs a signal.
+pub type Channel = push | text
+
+pub data Update { order: Size, phone: Size, stage: Stage, created_at: Minute }
+
+// This is the first minute in which the update counts as expired.
+pub fn Update.expires_at(self) -> Int { @created_at + @stage.lifetime }
+
+pub fn Update.is_older_than(self, other: Update) -> Bool {
+  @order == other.order and Int(@stage) < Int(other.stage)
+}
