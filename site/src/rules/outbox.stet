@@ -1,0 +1,134 @@
+// The one gate that messages leave through. A strategy or a person may ask for any send at all, and
+// the outbox refuses those that would break a rule.
+import ./budget { Budget, text_price }
+import ./clock { Minute, day_of, days_in_week }
+import ./handset { Receipt }
+import ./message { Message }
+import ./update { Channel, Update }
+
+// No other file can make a Send, and the network carries nothing else to a phone.
+pub type Send {
+  pub readonly update: Update,
+  pub readonly channel: Channel,
+  pub readonly at: Minute,
+}
+
+pub type Outbox {
+  pub readonly messages: List<Message>,
+  pub readonly sends: List<Send>,
+  pub readonly budget: Budget,
+  pub readonly first_waiting: Size,
+}
+  // Nothing was sent once it had expired.
+  claim every send in @sends {
+    send.at < send.update.created_at + send.update.stage.lifetime
+  }
+  // Each day's bill is just what its texts cost, and is within that day's limit.
+  claim every day in 0..days_in_week {
+    @sends.count(send => send.channel == :text and send.at / 1440 == day) * text_price
+        == @budget.days[day].spent
+      and @budget.days[day].spent <= @budget.days[day].limit
+  }
+  // A confirmed message holds the receipt for that very update.
+  claim every message in @messages {
+    if message.status is :confirmed(receipt, _) { receipt.shown.update == message.update }
+  }
+  // Nothing but a receipt coming back makes a message confirmed.
+  claim every method except [confirm] {
+    every id, message in @messages {
+      if message.status is :confirmed(_, _) { (old @messages).get(id)?.status == message.status }
+    }
+  }
+  // No send is ever struck from the record that the claims above rely on.
+  claim every method {
+    every i, send in old @sends { @sends.get(i) == send }
+  }
+  // Each minute's work starts at `first_waiting`, and misses nothing by that.
+  claim @first_waiting <= @messages.size
+  claim every id in 0..@first_waiting { not @messages[id].is_waiting() }
+
+pub fn Outbox.new(daily_limit: Size) -> Outbox {
+  Outbox { messages: [], sends: [], budget: Budget(daily_limit), first_waiting: 0 }
+}
+
+// Queues an update, in place of any older one for its order that's still waiting.
+pub fn Outbox.add(edit self, update: Update) {
+  claim @messages.size == old @messages.size + 1 and @messages.last() == Message { update }
+  claim every id, was in old @messages {
+    if was.is_waiting()
+        and was.update.order == update.order
+        and Int(was.update.stage) < Int(update.stage) {
+      @messages[id].status == :replaced
+    } else {
+      @messages[id] == was
+    }
+  }
+
+  for id in @first_waiting..@messages.size {
+    edit message = @messages[id]
+    if message.is_waiting() and message.update.is_older_than(update) {
+      message.status = :replaced
+      message.replaced_at = update.created_at
+    }
+  }
+
+  @messages.push(Message { update })
+}
+
+pub fn Outbox.expire(edit self, now: Minute) {
+  for id in @first_waiting..@messages.size {
+    edit message = @messages[id]
+    if message.is_waiting() and now >= message.update.expires_at() { message.status = :expired }
+  }
+
+  while @first_waiting < @messages.size and not @messages[@first_waiting].is_waiting() {
+    @first_waiting += 1
+  }
+}
+
+// Returns what to put on the network, or none if it's refused. No message is paid for twice.
+pub fn Outbox.send(edit self, id: Size, channel: Channel, now: Minute) -> Send? {
+  require id < @messages.size
+  spec was = old @messages[id]
+  spec today = old @budget.days[day_of(now)]
+  spec may_text = was.texted_at is none and today.spent + text_price <= today.limit
+  claim (result is not none)
+    == (was.is_waiting() and now < was.update.expires_at() and (channel == :push or may_text))
+  claim if result is some(send) {
+    @sends == old @sends + [send] and send == Send { update: was.update, channel, at: now }
+  } else {
+    identical(self, old self)
+  }
+
+  edit message = @messages[id]
+  if not message.is_waiting() or now >= message.update.expires_at() { return none }
+  match channel {
+    :push => message.pushed_at = now
+    :text => {
+      if message.texted_at is not none or not @budget.pay_for_text(day_of(now)) { return none }
+      message.texted_at = now
+    }
+  }
+
+  send = Send { update: message.update, channel, at: now }
+  @sends.push(send)
+  send
+}
+
+// A receipt may be slow, so it also confirms a message that was replaced or expired meanwhile.
+pub fn Outbox.confirm(edit self, receipt: Receipt, now: Minute) {
+  claim if any message in old @messages { message.update == receipt.shown.update } {
+    any message in @messages {
+      message.update == receipt.shown.update and message.status is :confirmed(_, _)
+    }
+  }
+
+  id = @messages.find_last_where(message => message.update == receipt.shown.update) else return
+  if @messages[id].status is not :confirmed(_, _) {
+    @messages[id].status = :confirmed(receipt, now)
+  }
+}
+
+pub fn Outbox.set_daily_limit(edit self, limit: Size, now: Minute) {
+  @budget.set_limit(limit, day_of(now))
+}
