@@ -1,0 +1,64 @@
+// All that the console has learned by listening. The app checks in each minute that it has data,
+// and nobody tells the console why a phone is silent, or that there's an outage.
+import ../city/city { Carrier }
+import ../rules/clock { Minute }
+import ../rules/update { Update }
+import ./habit { Forecast, Spells }
+
+// A silent network is suspect if at least this many of its phones are usually online by now.
+const fewest_missed_phones = 2
+
+pub type Watch {
+  pub readonly carriers: List<Carrier>,
+  pub readonly online: List<Spells>,
+  quiet: List<Spells>,
+}
+
+// `carriers` has each phone's network.
+pub fn Watch.new(take carriers: List<Carrier>) -> Watch {
+  Watch {
+    online: List.filled(carriers.size, Spells()),
+    quiet: List.filled(Carrier.all.size, Spells()),
+    carriers,
+  }
+}
+
+pub fn Watch.observe(edit self, has_checked_in: [Bool], now: Minute) {
+  var is_heard = List.filled(Carrier.all.size, false)
+  for phone, carrier in @carriers {
+    if has_checked_in[phone] {
+      @online[phone].note(now)
+      is_heard[Int(carrier)] = true
+    }
+  }
+
+  for carrier in Carrier.all {
+    if not is_heard[Int(carrier)] and @usually_online(carrier, now) >= fewest_missed_phones {
+      @quiet[Int(carrier)].note(now)
+    }
+  }
+}
+
+pub fn Watch.is_online(self, phone: Size, now: Minute) -> Bool { @online[phone].has(now) }
+
+pub fn Watch.is_quiet(self, carrier: Carrier, now: Minute) -> Bool { @quiet[Int(carrier)].has(now) }
+
+// Forecasts whether the update's phone will wake before it expires.
+pub fn Watch.forecast(self, update: Update, now: Minute) -> Forecast {
+  require now < update.expires_at()
+
+  @forecast_phone(update.phone, now, update.expires_at() - now)
+}
+
+fn Watch.forecast_phone(self, phone: Size, now: Minute, minutes: Size) -> Forecast {
+  habit.forecast(@online[phone], @quiet[Int(@carriers[phone])], now, minutes)
+}
+
+fn Watch.usually_online(self, carrier: Carrier, now: Minute) -> Int {
+  var count = 0
+  for phone, its_carrier in @carriers {
+    if its_carrier == carrier and @forecast_phone(phone, now, 1).is_likely() { count += 1 }
+  }
+
+  count
+}
