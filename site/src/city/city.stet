@@ -5,7 +5,7 @@ import ../rules/update { Stage, Update }
 import ./routine { Diary, Routine }
 
 pub const opening_time = 7 * hour
-const last_order_time = 17 * hour
+pub const last_order_time = 17 * hour
 const first_order_number = 1001
 
 const names: List<Text> = [

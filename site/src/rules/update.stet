@@ -10,6 +10,9 @@ pub table Stage | label: Str       | lifetime: Int | worth: Int {
   delivered     | "Delivered"      | 120           | 1
 }
 
+// Urgent news is what the customer has to act on, by getting home or going to the gate.
+pub fn Stage.is_urgent(self) -> Bool { @worth > 1 }
+
 // A push is free, but needs mobile data. A text costs money, and only needs a signal.
 pub type Channel = push | text
 

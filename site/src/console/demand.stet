@@ -1,0 +1,34 @@
+// Estimates how many texts to keep back, so that the morning's small news doesn't leave the
+// evening's riders waiting at the gate.
+import ../city/city { last_order_time, opening_time }
+import ../rules/clock { Minute, day_length }
+import ../rules/update { Stage }
+
+const usual_orders_a_day = 96
+const percent_needing_text = 55
+
+// How many updates of each stage today has brought.
+pub type Demand { seen: List<Int> }
+
+pub fn Demand.new() -> Demand { Demand { seen: List.filled(Stage.all.size, 0) } }
+
+pub fn Demand.note(edit self, stage: Stage) { @seen[Int(stage)] += 1 }
+
+// How many texts today's coming updates will need, counting those worth more than `stage`.
+pub fn Demand.reserve_above(self, stage: Stage, now: Minute) -> Int {
+  open_minutes = last_order_time - opening_time
+  minutes_left = (last_order_time - now % day_length).clamp(0, open_minutes)
+  orders = @seen[Int(Stage.accepted)] + usual_orders_a_day * minutes_left / open_minutes
+  to_come =
+    Stage.all.sum(other => if other.worth > stage.worth { orders - @seen[Int(other)] } else { 0 })
+  to_come * percent_needing_text / 100
+}
+
+test "the reserve shrinks as the day's urgent updates go by" {
+  var demand = Demand()
+  expect Stage.all.map(stage => demand.reserve_above(stage, 0)) == [105, 105, 52, 0, 105]
+  for _ in 0..30 { demand.note(:accepted) }
+  for _ in 0..10 { demand.note(:arriving) }
+  expect demand.reserve_above(:on_the_way, 12 * 60) == 37
+  expect demand.reserve_above(:on_the_way, 18 * 60) == 11
+}

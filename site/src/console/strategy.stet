@@ -1,0 +1,87 @@
+// Decides what to do with a waiting message. It only proposes, and the outbox keeps the rules.
+import ../rules/clock { Minute }
+import ../rules/message { Message }
+import ../rules/update { Channel }
+import ./habit { Forecast }
+
+// How many minutes to wait for a receipt before trying again.
+pub const patience = 5
+
+// The console uses the first. The others are run on the same week, to measure it against.
+pub table Strategy | label: Str         | summary: Str {
+  learned          | "This console"     | "Texts by each phone's habits and the news's urgency"
+  urgent_only      | "Text urgent news" | "Texts all urgent news for offline phones, while money lasts"
+  eager            | "Text everything"  | "Texts any news for offline phones, while money lasts"
+  push_only        | "Never text"       | "Waits for each phone to wake"
+}
+
+// What the console knows as it decides. `seems_dead` says that a recent text got no receipt, and
+// `reserve` is how many texts more urgent news will need today.
+pub data Facts {
+  is_online: Bool,
+  is_network_quiet: Bool,
+  seems_dead: Bool,
+  forecast: Forecast,
+  texts_left: Int,
+  reserve: Int,
+}
+
+pub table Decision | channel: Channel? {
+  push             | :push
+  text             | :text
+  await_receipt    | none
+  await_phone      | none
+  save_budget      | none
+  out_of_budget    | none
+  unreachable      | none
+}
+
+pub fn Strategy.decide(self, message: Message, facts: Facts, now: Minute) -> Decision {
+  // Money isn't spent where a free push is likely to do, or taken from more urgent news.
+  claim if self == :learned and result == :text {
+    facts.texts_left > facts.reserve
+      and if facts.is_online {
+        message.pushed_at is not none
+      } else {
+        facts.is_network_quiet or facts.forecast.percent() < 50
+      }
+  }
+
+  // A phone that's awake is never kept waiting.
+  claim if facts.is_online and not message.was_sent() { result == :push }
+
+  if is_recent(message.pushed_at, now) or is_recent(message.texted_at, now) {
+    return :await_receipt
+  }
+
+  if not facts.is_online { return @decide_offline(message, facts) }
+  if self == :learned and is_push_stuck(message, facts) { :text } else { :push }
+}
+
+fn is_recent(sent_at: Minute?, now: Minute) -> Bool { sent_at is some(at) and now - at < patience }
+
+// The phone is checking in, yet urgent news that was pushed to it has had no receipt.
+fn is_push_stuck(message: Message, facts: Facts) -> Bool {
+  message.pushed_at is not none
+    and message.texted_at is none
+    and message.update.stage.is_urgent()
+    and facts.texts_left > facts.reserve
+}
+
+fn Strategy.decide_offline(self, message: Message, facts: Facts) -> Decision {
+  if message.texted_at is not none { return :await_receipt }
+  wanted: Decision = match self {
+    :learned => weigh(facts)
+    :urgent_only if message.update.stage.is_urgent() => :text
+    :eager => :text
+    :urgent_only | :push_only => :await_phone
+  }
+
+  if wanted != :await_phone and facts.texts_left == 0 { :out_of_budget } else { wanted }
+}
+
+fn weigh(facts: Facts) -> Decision {
+  if facts.forecast.is_likely() and not facts.is_network_quiet { return :await_phone }
+  if facts.seems_dead { return :unreachable }
+  if facts.texts_left > facts.reserve { :text } else { :save_budget }
+}

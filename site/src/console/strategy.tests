@@ -1,0 +1,46 @@
+import ../rules/update { Stage, Update }
+
+const sleeper = Facts {
+  is_online: false,
+  is_network_quiet: false,
+  seems_dead: false,
+  forecast: Forecast { minutes: 90, days_online: 1, days: 4 },
+  texts_left: 10,
+  reserve: 9,
+}
+
+const regular = Facts { ..sleeper, forecast: Forecast { minutes: 90, days_online: 3, days: 4 } }
+
+fn news(stage: Stage) -> Message {
+  Message { update: Update { order: 1, phone: 0, stage, created_at: 600 } }
+}
+
+fn learned(facts: Facts) -> Decision { Strategy.learned.decide(news(:on_the_way), facts, 600) }
+
+test "the console waits for a phone that usually wakes, unless its network is quiet" {
+  expect learned(sleeper) == :text
+  expect learned(regular) == :await_phone
+  expect learned(Facts { ..regular, is_network_quiet: true }) == :text
+}
+
+test "the console keeps its money when it's short, or a text would be lost" {
+  expect learned(Facts { ..sleeper, reserve: 10 }) == :save_budget
+  expect learned(Facts { ..sleeper, texts_left: 0 }) == :out_of_budget
+  expect learned(Facts { ..sleeper, seems_dead: true }) == :unreachable
+}
+
+test "a push with no receipt is tried again after five minutes, by text if it's urgent" {
+  awake = Facts { ..sleeper, is_online: true }
+  small = Message { ..news(:packed), pushed_at: 600 }
+  urgent = Message { ..news(:arriving), pushed_at: 600 }
+  expect Strategy.learned.decide(small, awake, 604) == :await_receipt
+  expect Strategy.learned.decide(small, awake, 605) == :push
+  expect Strategy.learned.decide(urgent, awake, 605) == :text
+}
+
+test "the other strategies ignore habits" {
+  expect Strategy.all.map(it => it.decide(news(:arriving), regular, 600))
+    == [:await_phone, :text, :text, :await_phone]
+  expect Strategy.all.map(it => it.decide(news(:packed), sleeper, 600))
+    == [:text, :await_phone, :text, :await_phone]
+}
