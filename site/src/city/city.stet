@@ -42,8 +42,9 @@ pub data Customer {
   diary: Diary,
 }
 
-// A customer's `phone` is their place in `customers`. The updates are in order of time.
-pub data City { seed: Int, customers: List<Customer>, updates: List<Update> }
+// A customer's `phone` is their place in `customers`. The updates are in order of time, and
+// `loss_rate` is the share of messages and receipts that vanish on the way.
+pub data City { seed: Int, customers: List<Customer>, updates: List<Update>, loss_rate: F64 = 0.04 }
 
 pub fn City.new(seed: Int) -> City {
   var rng = random.new(seed)

@@ -21,7 +21,7 @@ pub type Network {
   loss_rate: F64,
 }
 
-pub fn Network.new(phones: Size, seed: Int, loss_rate: F64 = 0.04) -> Network {
+pub fn Network.new(phones: Size, seed: Int, loss_rate: F64) -> Network {
   Network { handsets: List.filled(phones, Handset()), rng: random.new(seed), loss_rate }
 }
 

@@ -4,7 +4,7 @@ import ../rules/update { Stage }
 const online = Link(:online, [])
 
 fn network_carrying(channel: Channel, link: Link, stage: Stage = :accepted) -> Network {
-  var outbox = Outbox(60), network = Network(1, 1, loss_rate: 0.0)
+  var outbox = Outbox(60), network = Network(1, 1, 0.0)
   outbox.add(Update { order: 1, phone: 0, stage, created_at: 600 })
   network.carry(outbox.send(0, channel, 600) else panic("it should have been sent"), link)
   network

@@ -1,0 +1,55 @@
+// Gathers the facts for one minute's decisions, from only what the console has sent and heard.
+import ../rules/clock { Minute, day_of }
+import ../rules/outbox { Outbox }
+import ../rules/update { Stage, Update }
+import ./demand { Demand }
+import ./strategy { Facts, patience }
+import ./watch { Watch }
+
+// A text that got no receipt holds back others for this many minutes. Then one is risked again.
+const hold_back = 30
+const longest_lifetime = Stage.all.map(stage => stage.lifetime).max() else 0
+
+data LostText { phone: Size, sent_at: Minute }
+
+pub type Briefing { now: Minute, texts_left: Int, reserves: List<Int>, lost_texts: List<LostText> }
+
+pub fn Briefing.new(outbox: Outbox, demand: Demand, now: Minute) -> Briefing {
+  Briefing {
+    now,
+    texts_left: outbox.budget.days[day_of(now)].texts_left(),
+    reserves: Stage.all.map(stage => demand.reserve_above(stage, now)),
+    lost_texts: lost_texts(outbox, now),
+  }
+}
+
+fn lost_texts(outbox: Outbox, now: Minute) -> List<LostText> {
+  var lost = List<LostText>()
+  for message in reverse outbox.messages {
+    if message.update.created_at < now - longest_lifetime - hold_back { break }
+    sent_at = message.texted_at else continue
+    if patience <= now - sent_at < hold_back and message.status is not :confirmed(_, _) {
+      lost.push(LostText { phone: message.update.phone, sent_at })
+    }
+  }
+
+  lost
+}
+
+pub fn Briefing.facts_for(self, update: Update, watch: Watch) -> Facts {
+  carrier = watch.carriers[update.phone]
+  is_network_quiet = watch.is_quiet(carrier, @now)
+  is_phone_lost = @lost_texts.any(
+    text => text.phone == update.phone and not watch.online[text.phone].overlaps(text.sent_at, @now)
+  )
+  is_network_lost =
+    is_network_quiet and @lost_texts.any(text => watch.carriers[text.phone] == carrier)
+  Facts {
+    is_online: watch.is_online(update.phone, @now),
+    is_network_quiet,
+    seems_dead: is_phone_lost or is_network_lost,
+    forecast: watch.forecast(update, @now),
+    texts_left: @texts_left,
+    reserve: @reserves[Int(update.stage)],
+  }
+}

@@ -1,0 +1,77 @@
+// The whole simulation, as one value that moves forward a minute at a time.
+import ../city/city { Carrier, City }
+import ../city/outage { Fault, Link, Outage, faults_on }
+import ../console/demand { Demand }
+import ../console/strategy { Strategy }
+import ../console/watch { Watch }
+import ../rules/clock { Minute, day_length, last_minute }
+import ./run { Run }
+
+pub type Week {
+  pub readonly city: Frozen<City>,
+  pub readonly now: Minute = 0,
+  pub readonly outages: List<Outage> = [],
+  pub readonly watch: Watch,
+  pub readonly demand: Demand = Demand(),
+  pub readonly runs: List<Run>,
+}
+
+pub fn Week.new(take city: City, daily_limit: Size) -> Week {
+  Week {
+    watch: Watch(city.customers.map(customer => customer.carrier)),
+    runs: Strategy.all.map(strategy => Run(strategy, city, daily_limit)),
+    city: Frozen.of(city),
+  }
+}
+
+// The run that the page shows, and that the operations lead can step into.
+pub fn Week.console(self) -> read Run { @runs[Int(Strategy.learned)] }
+
+pub fn Week.is_over(self) -> Bool { @now == last_minute }
+
+pub fn Week.run_until(edit self, minute: Int) {
+  while @now < min(minute, last_minute) { @step() }
+}
+
+fn Week.step(edit self) {
+  @now += 1
+  now = @now
+  links = @links()
+  updates = @city.updates
+  fresh = updates[
+    updates.partition_point(it => it.created_at < now)..updates.partition_point(
+      it => it.created_at <= now
+    )
+  ]
+
+  @watch.observe(links.map(link => link.has_data), now)
+  if now % day_length == 0 { @demand = Demand() }
+  for update in fresh { @demand.note(update.stage) }
+  for edit run in @runs {
+    run.catch_up(fresh, links, now)
+    run.dispatch(@watch, @demand, links, now)
+  }
+}
+
+pub fn Week.links(self) -> List<Link> {
+  faults = Carrier.all.map(carrier => faults_on(carrier, @outages, @now))
+  @city.customers.map(it => Link(it.diary.at(@now), faults[Int(it.carrier)]))
+}
+
+pub fn Week.start_outage(edit self, take carriers: List<Carrier>, fault: Fault, minutes: Size) {
+  @outages.push(Outage { carriers, fault, from: @now, until: min(@now + minutes, last_minute) })
+}
+
+pub fn Week.end_outage(edit self, index: Size) {
+  @outages[index].until = min(@outages[index].until, @now)
+}
+
+// Every strategy gets the same budget, so that they can still be compared.
+pub fn Week.set_daily_limit(edit self, limit: Size) {
+  for edit run in @runs { run.outbox.set_daily_limit(limit, @now) }
+}
+
+pub fn Week.text_by_hand(edit self, id: Size) {
+  links = @links()
+  @runs[Int(Strategy.learned)].send(id, :text, links, @now)
+}
