@@ -5,7 +5,9 @@ import ../rules/clock { Minute, day_length }
 import ../rules/update { Stage }
 
 const usual_orders_a_day = 96
-const percent_needing_text = 55
+
+// About this share of the phones is offline at any time of the day.
+const percent_needing_text = 75
 
 // How many updates of each stage today has brought.
 pub type Demand { seen: List<Int> }
@@ -26,9 +28,9 @@ pub fn Demand.reserve_above(self, stage: Stage, now: Minute) -> Int {
 
 test "the reserve shrinks as the day's urgent updates go by" {
   var demand = Demand()
-  expect Stage.all.map(stage => demand.reserve_above(stage, 0)) == [105, 105, 52, 0, 105]
+  expect Stage.all.map(stage => demand.reserve_above(stage, 0)) == [144, 144, 72, 0, 144]
   for _ in 0..30 { demand.note(:accepted) }
   for _ in 0..10 { demand.note(:arriving) }
-  expect demand.reserve_above(:on_the_way, 12 * 60) == 37
-  expect demand.reserve_above(:on_the_way, 18 * 60) == 11
+  expect demand.reserve_above(:on_the_way, 12 * 60) == 51
+  expect demand.reserve_above(:on_the_way, 18 * 60) == 15
 }
