@@ -1,6 +1,7 @@
 import ../city/city { Customer }
 import ../city/routine { Diary }
 import ../rules/update { Stage, Update }
+import ./tally { Tally, urgent_tally }
 
 // Bisi is online from 13:00 to 13:20 every day, but her battery is dead on Wednesday evening.
 fn one_phone(updates: [(Stage, Int)]) -> Week {
@@ -91,4 +92,16 @@ test "congestion really does land old pushes after new ones, and the phones drop
   week.run_until(1440)
   expect week.console().network.drops.count(drop => drop.at < drop.update.expires_at()) > 5
   expect_honest(week.console())
+}
+
+test "on the page's starting budget, the console beats each simpler strategy" {
+  set_time_limit(120s)
+  var week = Week(City(each(1, 2, 3)), 600)
+  week.run_until(last_minute)
+  ours = week.console().outbox.messages
+  expect Tally(ours).of(:waiting) == 0
+  for rival in week.runs[1..] {
+    expect Tally(ours).useful() > Tally(rival.outbox.messages).useful()
+    expect urgent_tally(ours).useful() > urgent_tally(rival.outbox.messages).useful()
+  }
 }
