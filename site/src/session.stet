@@ -1,0 +1,58 @@
+// The page's state, and all the ways to change it.
+import ./city/city { City, opening_time }
+import ./rules/clock { day_length, hour }
+import ./simulation/week { Week }
+
+// The page opens on Tuesday, so that the console has a day of habits to go on.
+const opening_minute = day_length + 11 * hour
+const closing_time = 22 * hour
+const night_speedup = 20
+
+// The week moves on by `minutes` at each beat.
+pub table Speed | label: Str | beat: Duration | minutes: Int {
+  slow          | "Slow"     | 500ms          | 1
+  brisk         | "Brisk"    | 100ms          | 1
+  fast          | "Fast"     | 100ms          | 6
+}
+
+pub var week = open_week(1, 600)
+pub var speed = Speed.slow
+pub var selected_phone: Size = 0
+var is_paused = false
+
+pub live city = @week.city
+pub live now = @week.now
+pub live is_playing = not @is_paused and not @week.is_over()
+
+fn open_week(seed: Int, limit: Size) -> Week {
+  var opened = Week(City(seed), limit)
+  opened.run_until(opening_minute)
+  opened
+}
+
+task play {
+  run while @is_playing
+  restart on @speed
+
+  loop {
+    await sleep(@speed.beat)
+    if Window.is_visible() { @week.run_until(next_beat(@now, @speed.minutes)) }
+  }
+}
+
+// No orders move at night, so the clock hurries on to the morning.
+fn next_beat(from: Int, minutes: Int) -> Int {
+  if opening_time <= from % day_length < closing_time { return from + minutes }
+  min(from + minutes * night_speedup, from + (opening_time - from).floor_mod(day_length))
+}
+
+expect [400, 415, 420, 1319, 1320, 1430].map(from => next_beat(from, 1))
+  == [420, 420, 421, 1320, 1340, 1450]
+
+pub fn toggle_pause() { @is_paused = not @is_paused }
+
+pub fn set_speed(chosen: Speed) { @speed = chosen }
+
+pub fn select_phone(phone: Size) { @selected_phone = phone }
+
+pub fn skip_ahead(minutes: Int) { @week.run_until(@now + minutes) }

@@ -1,0 +1,39 @@
+import icons { Icon }
+import ../city/city { Customer }
+import ../rules/message { Message }
+import ../session
+import ./marks { channel_icon, stage_icon, state_icon }
+
+// A screen stays lit for this many minutes after an update lands on it.
+const glow_minutes = 4
+
+// `pile` has the messages that are waiting for this phone.
+pub view PhoneTile(customer: Customer, pile: [Message]) {
+  live state = customer.diary.at(session.now)
+  live latest = session.week.console().network.handsets[customer.phone].screen.last()
+
+  <button
+    class="plain tile"
+    id="phone-{customer.phone}"
+    aria-label="{customer.name}: {@state.label}, {pile.size} waiting"
+    aria-pressed={session.selected_phone == customer.phone}
+    on.click={session.select_phone(customer.phone)}
+  >
+    <span class="body state-{@state.name}">
+      <Icon name={state_icon(@state)}/>
+      if @latest is some(shown) and session.now - shown.shown_at < glow_minutes {
+        <span key={shown.shown_at} class="landing tone-by_{shown.channel.name}">
+          <Icon name={channel_icon(shown.channel)}/>
+        </span>
+      }
+      <span class="pile">
+        for message in pile key message.update {
+          <span class="token" class.sent={message.was_sent()}>
+            <Icon name={stage_icon(message.update.stage)}/>
+          </span>
+        }
+      </span>
+    </span>
+    <span class="name">{customer.name}</span>
+  </button>
+}

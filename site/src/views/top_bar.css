@@ -1,0 +1,24 @@
+header {
+  display: flex;
+  flex-wrap: wrap;
+  align-items: center;
+  gap: 0.5rem 1.5rem;
+  padding: 0.6rem var(--gutter);
+  border-bottom: 1px solid var(--border);
+  background: var(--background);
+}
+
+@media (width > 70rem) {
+  header { position: sticky; top: 0; z-index: 10; }
+}
+
+hgroup { margin-inline-end: auto; }
+h1 { font-size: 1.2rem; }
+hgroup p { margin: 0; font-size: 0.8rem; }
+
+.clock { display: flex; align-items: center; gap: 0.5rem; font-size: 1.15rem; }
+.clock b { font-size: 1.5rem; font-variant-numeric: tabular-nums; }
+.clock.daylight :global(svg) { color: var(--text); }
+
+.controls { display: flex; flex-wrap: wrap; align-items: center; gap: 0.4rem; }
+.primary { min-width: 5.8rem; }

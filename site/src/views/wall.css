@@ -1,0 +1,22 @@
+.carrier {
+  display: grid;
+  grid-template-columns: 7rem 1fr;
+  align-items: center;
+  margin-inline: -1rem;
+  padding: 0.15rem 1rem;
+  border-top: 1px solid var(--border);
+}
+
+.carrier:last-child { border-bottom: 1px solid var(--border); }
+
+.mast { display: grid; justify-items: start; gap: 0.15rem; }
+h3 { display: flex; align-items: center; gap: 0.4rem; font-size: 0.95rem; }
+.heard { font-size: 0.78rem; color: var(--muted-foreground); }
+.phones { display: grid; grid-template-columns: repeat(12, 1fr); }
+
+@media (width < 48rem) {
+  .carrier { grid-template-columns: 1fr; padding-block: 0.5rem; }
+  .mast { display: flex; flex-wrap: wrap; align-items: center; gap: 0.6rem; }
+  .heard { margin-inline-end: auto; }
+  .phones { grid-template-columns: repeat(6, 1fr); }
+}

@@ -1,0 +1,62 @@
+// Every phone, in a row for each network.
+import icons { Icon }
+import ../city/city { Carrier }
+import ../city/routine { PhoneState }
+import ../rules/message { Message }
+import ../rules/update { Channel }
+import ../session
+import ./marks { channel_icon, stage_icon, state_icon }
+import ./phone_tile { PhoneTile }
+
+pub view Wall() {
+  live waiting = session.week.console().outbox.messages.filter(message => message.is_waiting())
+
+  <section class="panel">
+    <header>
+      <hgroup>
+        <h2>"The phones"</h2>
+        <p>"Pick one to see what the console is thinking."</p>
+      </hgroup>
+    </header>
+    <div>
+      for carrier in Carrier.all { <CarrierRow carrier={carrier} waiting={@waiting}/> }
+    </div>
+    <Legend/>
+  </section>
+}
+
+view CarrierRow(carrier: Carrier, waiting: [Message]) {
+  live customers = session.city.customers.filter(customer => customer.carrier == carrier)
+  live online = @customers.count(it => session.week.watch.is_online(it.phone, session.now))
+
+  <div class="carrier" id="carrier-{carrier.name}" role="group" aria-label={carrier.label}>
+    <div class="mast">
+      <h3><Icon name={icons.radio_tower}/>{carrier.label}</h3>
+      <p class="heard">"{@online} online"</p>
+    </div>
+    <div class="phones">
+      for customer in @customers {
+        <PhoneTile
+          customer={customer}
+          pile={waiting.filter(it => it.update.phone == customer.phone)}
+        />
+      }
+    </div>
+  </div>
+}
+
+view Legend() {
+  <ul class="legend">
+    for state in PhoneState.all {
+      <li><Icon class="state-{state.name}" name={state_icon(state)}/>{state.label}</li>
+    }
+    <li><span class="token"><Icon name={stage_icon(:packed)}/></span>"Waiting"</li>
+    <li><span class="token sent"><Icon name={stage_icon(:packed)}/></span>"Sent, no receipt"</li>
+    for channel in Channel.all {
+      <li>
+        <Icon class="toned tone-by_{channel.name}" name={channel_icon(channel)}/>
+        "A {channel.name} lands"
+      </li>
+    }
+  </ul>
+}
