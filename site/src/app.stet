@@ -1,3 +1,4 @@
+import ./views/figures { Figures }
 import ./views/top_bar { TopBar }
 import ./views/wall { Wall }
 
@@ -5,6 +6,7 @@ view Page() {
   <div class="dark">
     <TopBar/>
     <main>
+      <Figures/>
       <div class="beside">
         <div class="stack">
           <Wall/>

@@ -7,6 +7,7 @@ import ./simulation/week { Week }
 const opening_minute = day_length + 11 * hour
 const closing_time = 22 * hour
 const night_speedup = 20
+const starting_limit = 600
 
 // The week moves on by `minutes` at each beat.
 pub table Speed | label: Str | beat: Duration | minutes: Int {
@@ -15,13 +16,15 @@ pub table Speed | label: Str | beat: Duration | minutes: Int {
   fast          | "Fast"     | 100ms          | 6
 }
 
-pub var week = open_week(1, 600)
+pub var week = open_week(1, starting_limit)
+pub var daily_limit: Size = starting_limit
 pub var speed = Speed.slow
 pub var selected_phone: Size = 0
 var is_paused = false
 
 pub live city = @week.city
 pub live now = @week.now
+pub live messages = @week.console().outbox.messages
 pub live is_playing = not @is_paused and not @week.is_over()
 
 fn open_week(seed: Int, limit: Size) -> Week {
@@ -54,5 +57,10 @@ pub fn toggle_pause() { @is_paused = not @is_paused }
 pub fn set_speed(chosen: Speed) { @speed = chosen }
 
 pub fn select_phone(phone: Size) { @selected_phone = phone }
+
+pub fn set_daily_limit(limit: Size) {
+  @daily_limit = limit
+  @week.set_daily_limit(limit)
+}
 
 pub fn skip_ahead(minutes: Int) { @week.run_until(@now + minutes) }

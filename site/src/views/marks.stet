@@ -2,6 +2,7 @@
 import icons { Drawing }
 import ../city/routine { PhoneState }
 import ../rules/update { Channel, Stage }
+import ../simulation/tally { Tally }
 
 pub table stage_icon(stage: Stage) -> Drawing {
   :accepted   => icons.shopping_basket
@@ -21,4 +22,10 @@ pub table state_icon(state: PhoneState) -> Drawing {
 pub table channel_icon(channel: Channel) -> Drawing {
   :push => icons.zap
   :text => icons.message_square_text
+}
+
+pub fn naira(amount: Int) -> Text { "₦{amount.with_commas()}" }
+
+pub fn percent_text(tally: Tally) -> Text {
+  if tally.percent_useful() is some(percent) { "{percent}%" } else { "–" }
 }

@@ -9,7 +9,7 @@ import ./marks { channel_icon, stage_icon, state_icon }
 import ./phone_tile { PhoneTile }
 
 pub view Wall() {
-  live waiting = session.week.console().outbox.messages.filter(message => message.is_waiting())
+  live waiting = session.messages.filter(message => message.is_waiting())
 
   <section class="panel">
     <header>

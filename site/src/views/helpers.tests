@@ -1,0 +1,36 @@
+// Page tests run a twin of the page's week, and count up its raw records without the page's
+// tallies.
+import test_tabs { BrowserTab, open_tab }
+import ../city/city { City }
+import ../rules/message { Message }
+import ../simulation/week { Week }
+
+pub fn paused_tab() -> BrowserTab {
+  tab = open_tab("/")
+  tab.click("Pause")
+  tab
+}
+
+pub fn twin_week(seed: Int = 1) -> Week {
+  var week = Week(City(seed), 600)
+  week.run_until(1440 + 660)
+  week
+}
+
+// Whether a receipt says that it was shown before it expired, and before its order moved on.
+pub fn was_useful(message: Message, week: Week) -> Bool {
+  :confirmed(receipt, _) = message.status else return false
+  (update, shown_at) = (message.update, receipt.shown.shown_at)
+  shown_at < update.expires_at()
+    and not week.city.updates.any(
+      it => it.order == update.order and update.created_at < it.created_at <= shown_at
+    )
+}
+
+pub fn percent_useful(messages: [Message], week: Week) -> Int {
+  100 * messages.count(it => was_useful(it, week)) / messages.count(it => it.status != :waiting)
+}
+
+pub fn urgent_ones(messages: [Message]) -> List<Message> {
+  messages.filter(it => it.update.stage is :on_the_way | :arriving)
+}

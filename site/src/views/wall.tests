@@ -1,0 +1,21 @@
+import test_tabs { css }
+import ./helpers { paused_tab, twin_week }
+
+with test_tabs
+
+test "each phone shows its own state, its own pile, and what has just landed on it" {
+  tab = paused_tab()
+  tab.click("+1 hour")
+  var week = twin_week()
+  week.run_until(week.now + 60)
+  for phone, customer in week.city.customers {
+    pile = week.console().outbox.messages.count(it => it.update.phone == phone and it.is_waiting())
+    is_lit = week.console().network.handsets[phone].screen.any(it => it.shown_at > week.now - 4)
+    expect tab.count(css("#phone-{phone} .state-{customer.diary.at(week.now).name}")) == 1
+    expect tab.count(css("#phone-{phone} .token")) == pile
+    expect tab.is_visible(css("#phone-{phone} .landing")) == is_lit
+  }
+
+  expect tab.texts(css(".heard"))
+    == Carrier.all.map(it => "{tab.count(css("#carrier-{it.name} .state-online"))} online")
+}
