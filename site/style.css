@@ -41,6 +41,7 @@ main { display: grid; grid-template-columns: minmax(0, 1fr); gap: 1rem; padding:
 
 .panel > header { display: flex; flex-wrap: wrap; align-items: center; justify-content: space-between; gap: 0.5rem 1rem; }
 .panel h2 { font-size: 1.05rem; }
+#inspector h3 { margin-bottom: 0.35rem; font-size: 0.85rem; }
 .panel hgroup p, .hint { margin: 0; font-size: 0.8rem; color: var(--muted-foreground); }
 
 /* Each outcome has one color, wherever it's drawn. */

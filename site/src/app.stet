@@ -1,4 +1,5 @@
 import ./views/figures { Figures }
+import ./views/inspector { Inspector }
 import ./views/top_bar { TopBar }
 import ./views/wall { Wall }
 
@@ -11,6 +12,7 @@ view Page() {
         <div class="stack">
           <Wall/>
         </div>
+        <Inspector/>
       </div>
     </main>
   </div>

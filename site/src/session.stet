@@ -5,6 +5,10 @@ import ./simulation/week { Week }
 
 // The page opens on Tuesday, so that the console has a day of habits to go on.
 const opening_minute = day_length + 11 * hour
+
+// In the first week, this phone has two updates waiting by then.
+const opening_phone = 22
+
 const closing_time = 22 * hour
 const night_speedup = 20
 const starting_limit = 600
@@ -19,7 +23,7 @@ pub table Speed | label: Str | beat: Duration | minutes: Int {
 pub var week = open_week(1, starting_limit)
 pub var daily_limit: Size = starting_limit
 pub var speed = Speed.slow
-pub var selected_phone: Size = 0
+pub var selected_phone: Size = opening_phone
 var is_paused = false
 
 pub live city = @week.city
@@ -64,3 +68,5 @@ pub fn set_daily_limit(limit: Size) {
 }
 
 pub fn skip_ahead(minutes: Int) { @week.run_until(@now + minutes) }
+
+pub fn text_by_hand(id: Size) { @week.text_by_hand(id) }

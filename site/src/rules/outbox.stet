@@ -132,3 +132,12 @@ pub fn Outbox.confirm(edit self, receipt: Receipt, now: Minute) {
 pub fn Outbox.set_daily_limit(edit self, limit: Size, now: Minute) {
   @budget.set_limit(limit, day_of(now))
 }
+
+pub fn Outbox.waiting_for(self, phone: Size) -> List<Size> {
+  var ids = List<Size>()
+  for id in @first_waiting..@messages.size {
+    if @messages[id].is_waiting() and @messages[id].update.phone == phone { ids.push(id) }
+  }
+
+  ids
+}

@@ -7,6 +7,16 @@ import ./marks { channel_icon, stage_icon, state_icon }
 // A screen stays lit for this many minutes after an update lands on it.
 const glow_minutes = 4
 
+// This is the style sheet's 70rem, in pixels.
+const widest_single_column = 1120
+
+fn inspect(phone: Size) {
+  session.select_phone(phone)
+
+  // On a narrow screen, the inspector is below the wall and out of sight.
+  if Window.size().0 <= widest_single_column { Window.scroll_to("inspector") }
+}
+
 // `pile` has the messages that are waiting for this phone.
 pub view PhoneTile(customer: Customer, pile: [Message]) {
   live state = customer.diary.at(session.now)
@@ -17,7 +27,7 @@ pub view PhoneTile(customer: Customer, pile: [Message]) {
     id="phone-{customer.phone}"
     aria-label="{customer.name}: {@state.label}, {pile.size} waiting"
     aria-pressed={session.selected_phone == customer.phone}
-    on.click={session.select_phone(customer.phone)}
+    on.click={inspect(customer.phone)}
   >
     <span class="body state-{@state.name}">
       <Icon name={state_icon(@state)}/>

@@ -1,0 +1,57 @@
+// The messages that are waiting for one phone, and what the console is doing about each.
+import icons { Icon }
+import ../city/city { Customer }
+import ../console/briefing { Briefing }
+import ../console/strategy { Strategy }
+import ../rules/budget { text_price }
+import ../rules/clock { span_text }
+import ../rules/message { Message }
+import ../session
+import ./marks { naira, stage_icon }
+import ./reasons { headline, reason }
+
+pub view Queue(customer: Customer) {
+  live ids = session.week.console().outbox.waiting_for(customer.phone)
+
+  <div class="queue" tabindex="-1">
+    <h3>"Waiting for {customer.name}"</h3>
+    if @ids.is_empty() {
+      <p class="hint">"Nothing is waiting. Try a phone with a white token on it."</p>
+    }
+    <ul>
+      for id in @ids { <Entry id={id} message={session.messages[id]}/> }
+    </ul>
+  </div>
+}
+
+view Entry(id: Size, message: Message) {
+  live update = message.update
+  live briefing = Briefing(session.week.console().outbox, session.week.demand, session.now)
+  live facts = @briefing.facts_for(@update, session.week.watch)
+  live decision = Strategy.learned.decide(message, @facts, session.now)
+  live replaced = session.messages.last_where(
+    it => it.update.order == @update.order and it.replaced_at == @update.created_at
+  )
+
+  <li>
+    <span class="token" class.sent={message.was_sent()}>
+      <Icon name={stage_icon(@update.stage)}/>
+    </span>
+    <div>
+      <p class="title">"{@update.stage.label} #{@update.order}"</p>
+      <p class="hint">
+        "{span_text(@update.expires_at() - session.now)} left"
+        if @replaced is some(older) { " · replaced “{older.update.stage.label}”" }
+      </p>
+    </div>
+    <button
+      class="small"
+      aria-label="Text {naira(text_price)}: order {@update.order}"
+      disabled={message.texted_at is not none or @facts.texts_left == 0}
+      on.click={session.text_by_hand(id)}
+    >
+      if message.texted_at is none { "Text {naira(text_price)}" } else { "Texted" }
+    </button>
+    <p class="why"><b>{headline(@decision)}</b>" {reason(@decision, @facts)}"</p>
+  </li>
+}

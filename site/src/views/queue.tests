@@ -1,0 +1,45 @@
+import test_tabs { css, wait }
+import ./helpers { paused_tab }
+
+with test_tabs
+
+const text_button = "Text ₦6: order 1118"
+
+test "the queue follows the chosen phone, and explains each wait" {
+  tab = paused_tab()
+
+  // The odds are (200 + 142 / 3) / 3 and (200 + 80 / 3) / 3.
+  expect tab.texts(css(".queue li p")) == [
+    "Order accepted #1129",
+    "2 h 22 min left",
+    "Waiting for it to wake. It's 82% likely to wake in time, as it did on 1 of 1 earlier day.",
+    "On the way #1118",
+    "1 h 20 min left · replaced “Packed”",
+    "Waiting for it to wake. It's 75% likely to wake in time, as it did on 1 of 1 earlier day.",
+  ]
+  tab.click(css("#phone-6"))
+  expect tab.texts(css(".queue .why"))
+    == ["Saving the money. What's left, enough for 81 texts, is kept for more urgent news."]
+  tab.click(css("#phone-0"))
+  expect tab.has_text(css(".queue"), "Nothing is waiting.")
+}
+
+test "a text sent by hand is paid for once, and waits for its receipt" {
+  tab = paused_tab()
+  expect tab.texts(css("#spent .figure")) == ["₦114 of ₦600"]
+  confirmed = tab.texts(css("#confirmed .figure"))
+  tab.double_click(text_button)
+  expect tab.texts(css("#spent .figure")) == ["₦120 of ₦600"]
+  expect tab.texts(css("#confirmed .figure")) == confirmed
+  expect tab.is_disabled(text_button) and tab.is_visible("Sent, but not confirmed.")
+  tab.click("Play")
+  wait(1100ms)
+  expect tab.texts(css(".queue .title")) == ["Order accepted #1129"]
+}
+
+test "the lead can't text by hand once the budget has gone" {
+  tab = paused_tab()
+  expect not tab.is_disabled(text_button)
+  tab.type("Daily text budget", "60")
+  expect tab.is_disabled(text_button)
+}

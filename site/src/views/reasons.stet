@@ -1,0 +1,40 @@
+// Puts the console's decisions into words.
+import ../console/habit { Forecast }
+import ../console/strategy { Decision, Facts }
+
+pub table headline(decision: Decision) -> Str {
+  :push          => "Pushing."
+  :text          => "Paying for a text."
+  :await_receipt => "Sent, but not confirmed."
+  :await_phone   => "Waiting for it to wake."
+  :save_budget   => "Saving the money."
+  :out_of_budget => "No money for a text."
+  :unreachable   => "Holding back a text."
+}
+
+pub fn reason(decision: Decision, facts: Facts) -> Text {
+  match decision {
+    :push => "The phone is online, so it's free."
+    :text if facts.is_online => "The push has had no receipt."
+    :text if facts.is_network_quiet => "Its network has gone quiet."
+    :text | :await_phone => odds(facts.forecast)
+    :await_receipt => "No receipt has come back."
+    :save_budget => "What's left, enough for {facts.texts_left.with_noun("text", "texts")}, is kept for more urgent news."
+    :out_of_budget => "Today's budget is spent."
+    :unreachable if facts.is_network_quiet =>
+      "A recent one got no receipt, so the network may be down."
+    :unreachable => "A recent one got no receipt, so the phone may be off."
+  }
+}
+
+fn odds(forecast: Forecast) -> Text {
+  chance = "{forecast.percent()}% likely to wake in time"
+  if forecast.days == 0 { return "At a guess, it's {chance}." }
+  "It's {chance}, as it did on {forecast.days_online} of {forecast.days.with_noun("earlier day", "earlier days")}."
+}
+
+expect odds(Forecast { minutes: 90, days_online: 2, days: 3 })
+  == "It's 61% likely to wake in time, as it did on 2 of 3 earlier days."
+
+expect odds(Forecast { minutes: 90, days_online: 0, days: 0 })
+  == "At a guess, it's 30% likely to wake in time."
