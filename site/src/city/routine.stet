@@ -13,13 +13,13 @@ pub table PhoneState | label: Str {
 }
 
 // `hours` are roughly when its owner turns data on, and `stay` is roughly for how many minutes.
-pub table Routine | label: Str                                  | hours: List<Int>       | stay: Int {
-  rationer        | "Turns data on for a few minutes at a time" | [7, 11, 15, 20]        | 15
-  trader          | "Checks in between customers at the market" | [6, 9, 12, 14, 17, 21] | 20
-  commuter        | "Online on the bus and at lunch"            | [7, 13, 18]            | 70
-  office          | "On the office Wi-Fi all day"               | [9]                    | 480
-  night_owl       | "Saves data for the cheap night bundle"     | [0, 12, 22]            | 50
-  always_on       | "Leaves data on from morning to night"      | [6, 12, 18]            | 310
+pub table Routine | label: Str                    | hours: List<Int>       | stay: Int {
+  rationer        | "Rations every megabyte"      | [7, 11, 15, 20]        | 15
+  trader          | "Online between customers"    | [6, 9, 12, 14, 17, 21] | 20
+  commuter        | "Online on the bus, at lunch" | [7, 13, 18]            | 70
+  office          | "Online in office hours"      | [9]                    | 480
+  night_owl       | "Waits for the night bundle"  | [0, 12, 22]            | 50
+  always_on       | "Leaves data on all day"      | [6, 12, 18]            | 310
 }
 
 pub type Diary { states: List<PhoneState> }

@@ -20,12 +20,14 @@ pub fn day_of(minute: Minute) -> Day {
 
 pub fn day_name(day: Day) -> Text { day_names[day] }
 
+pub fn short_day_name(day: Day) -> Text { day_names[day].first_bytes(3) }
+
 pub fn time_text(minute: Int) -> Text {
   "{(minute % day_length / hour).zero_pad(2)}:{(minute % hour).zero_pad(2)}"
 }
 
 pub fn day_and_time(minute: Minute) -> Text {
-  "{day_name(day_of(minute)).first_bytes(3)} {time_text(minute)}"
+  "{short_day_name(day_of(minute))} {time_text(minute)}"
 }
 
 pub fn span_text(minutes: Int) -> Text {

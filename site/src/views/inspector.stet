@@ -1,6 +1,8 @@
 // One phone, from the console's side and from its owner's.
 import icons { Icon }
 import ../session
+import ./habit_chart { HabitChart }
+import ./lock_screen { LockScreen }
 import ./marks { state_icon }
 import ./queue { Queue }
 
@@ -12,10 +14,12 @@ pub view Inspector() {
     <header>
       <hgroup>
         <h2>"{@customer.name} in {@customer.area}"</h2>
-        <p>"On {@customer.carrier.label}"</p>
+        <p>"{@customer.carrier.label} · {@customer.routine.label}"</p>
       </hgroup>
       <span class="badge state-{@state.name}"><Icon name={state_icon(@state)}/>{@state.label}</span>
     </header>
+    <HabitChart customer={@customer}/>
     <Queue customer={@customer}/>
+    <LockScreen customer={@customer}/>
   </aside>
 }

@@ -1,0 +1,29 @@
+import test_tabs { css, wait }
+import ../rules/update { Update }
+import ./helpers { paused_tab, twin_week }
+
+test "the screen has the phone's last four updates, newest first" with test_tabs {
+  tab = paused_tab()
+  tab.click(css("#phone-5"))
+  shown = twin_week().console().network.handsets[5].screen.reversed()
+  expect tab.texts(css(".lock-screen .title"))
+    == shown[..4].map(it => "{it.update.stage.label} #{it.update.order}")
+}
+
+test "a text is on the screen a minute before it counts as confirmed" with test_tabs {
+  tab = paused_tab()
+  newest = css(".lock-screen li:first-child p")
+  tab.click("Text ₦6: order 1118")
+  tab.click("Play")
+  wait(600ms)
+  expect tab.texts(newest) == ["On the way #1118", "Tue 11:01 by text", "No receipt"]
+  wait(500ms)
+  expect tab.texts(newest) == ["On the way #1118", "Tue 11:01 by text", "Confirmed"]
+}
+
+test "a drop says why it happened" {
+  update = Update { order: 1, phone: 0, stage: :packed, created_at: 600 }
+  expect describe(Drop { update, at: 749 })
+    == "Mon 12:29: hid “Packed”, which came after newer news."
+  expect describe(Drop { update, at: 750 }) == "Mon 12:30: hid “Packed”, which expired on its way."
+}
