@@ -1,5 +1,7 @@
+import widgets/tooltips
 import ./views/figures { Figures }
 import ./views/inspector { Inspector }
+import ./views/outage_reports { OutageReports }
 import ./views/top_bar { TopBar }
 import ./views/wall { Wall }
 
@@ -14,6 +16,8 @@ view Page() {
         </div>
         <Inspector/>
       </div>
+      <OutageReports/>
     </main>
+    <tooltips.Tooltips/>
   </div>
 }

@@ -1,5 +1,6 @@
 // The page's state, and all the ways to change it.
-import ./city/city { City, opening_time }
+import ./city/city { Carrier, City, opening_time }
+import ./city/outage { Fault }
 import ./rules/clock { day_length, hour }
 import ./simulation/week { Week }
 
@@ -70,3 +71,9 @@ pub fn set_daily_limit(limit: Size) {
 pub fn skip_ahead(minutes: Int) { @week.run_until(@now + minutes) }
 
 pub fn text_by_hand(id: Size) { @week.text_by_hand(id) }
+
+pub fn start_outage(carriers: [Carrier], fault: Fault, minutes: Size) {
+  @week.start_outage(carriers, fault, minutes)
+}
+
+pub fn end_outage(index: Size) { @week.end_outage(index) }

@@ -14,6 +14,8 @@ pub data Outage { carriers: List<Carrier>, fault: Fault, from: Minute, until: In
 
 pub fn Outage.covers(self, minute: Int) -> Bool { @from <= minute < @until }
 
+pub fn Outage.minutes(self) -> Int { @until - @from }
+
 pub fn Outage.title(self) -> Text {
   if @carriers.size == Carrier.all.size { return "{@fault.label} on all networks" }
   "{@fault.label} on {@carriers.map(carrier => carrier.label).join(", ")}"

@@ -1,4 +1,5 @@
 .carrier {
+  position: relative;
   display: grid;
   grid-template-columns: 7rem 1fr;
   align-items: center;
@@ -20,3 +21,11 @@ h3 { display: flex; align-items: center; gap: 0.4rem; font-size: 0.95rem; }
   .heard { margin-inline-end: auto; }
   .phones { grid-template-columns: repeat(6, 1fr); }
 }
+
+.tools { display: flex; align-items: center; gap: 0.4rem; }
+.broken { background: repeating-linear-gradient(-45deg, #ff70801a 0 10px, #ff708008 10px 20px); }
+.heard.quiet { color: var(--text); }
+
+/* The faults sit on the row's top edge, so that they don't change its height. */
+.faults { position: absolute; top: -0.65rem; left: 1rem; z-index: 1; display: flex; gap: 0.2rem; }
+.fault { padding-inline: 0.4rem; border-radius: 0.3rem; background: var(--alarm); color: var(--background); font-size: 0.7rem; font-weight: 700; }

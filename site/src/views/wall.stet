@@ -1,11 +1,13 @@
 // Every phone, in a row for each network.
 import icons { Icon }
 import ../city/city { Carrier }
+import ../city/outage { faults_on }
 import ../city/routine { PhoneState }
 import ../rules/message { Message }
 import ../rules/update { Channel }
 import ../session
 import ./marks { channel_icon, stage_icon, state_icon }
+import ./outage_menu { OutageLength, OutageMenu }
 import ./phone_tile { PhoneTile }
 
 pub view Wall() {
@@ -15,8 +17,16 @@ pub view Wall() {
     <header>
       <hgroup>
         <h2>"The phones"</h2>
-        <p>"Pick one to see what the console is thinking."</p>
+        <p>
+          "Updates wait while a phone's data is off. Pick one to see what the console is thinking."
+        </p>
       </hgroup>
+      <div class="tools">
+        <OutageMenu carriers={Carrier.all}>
+          <Icon name={icons.unplug}/>"Break all networks"
+        </OutageMenu>
+        <OutageLength/>
+      </div>
     </header>
     <div>
       for carrier in Carrier.all { <CarrierRow carrier={carrier} waiting={@waiting}/> }
@@ -27,12 +37,28 @@ pub view Wall() {
 
 view CarrierRow(carrier: Carrier, waiting: [Message]) {
   live customers = session.city.customers.filter(customer => customer.carrier == carrier)
+  live faults = faults_on(carrier, session.week.outages, session.now)
+  live is_quiet = session.week.watch.is_quiet(carrier, session.now)
   live online = @customers.count(it => session.week.watch.is_online(it.phone, session.now))
 
-  <div class="carrier" id="carrier-{carrier.name}" role="group" aria-label={carrier.label}>
+  <div
+    class="carrier"
+    class.broken={not @faults.is_empty()}
+    id="carrier-{carrier.name}"
+    role="group"
+    aria-label={carrier.label}
+  >
     <div class="mast">
       <h3><Icon name={icons.radio_tower}/>{carrier.label}</h3>
-      <p class="heard">"{@online} online"</p>
+      <p class="faults">
+        for fault in @faults { <span class="fault">{fault.label}</span> }
+      </p>
+      <p class="heard" class.quiet={@is_quiet}>
+        if @is_quiet { "Gone quiet" } else { "{@online} online" }
+      </p>
+      <OutageMenu class="small" carriers={[carrier]} aria-label="Break {carrier.label}">
+        "Break"
+      </OutageMenu>
     </div>
     <div class="phones">
       for customer in @customers {

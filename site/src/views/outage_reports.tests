@@ -1,0 +1,62 @@
+import test_tabs { BrowserTab, css }
+import ../city/city { Carrier }
+import ./helpers { paused_tab, twin_week, was_useful }
+
+with test_tabs
+
+fn inject(tab: BrowserTab, network: Str, fault: Str) {
+  tab.click("Break {network}")
+  tab.click(fault)
+}
+
+test "an outage stops only its own network, is noticed, and ends on time" {
+  tab = paused_tab()
+  inject(tab, "Airtel", "Blackout")
+  tab.click("+1 hour")
+  expect tab.texts(css("#carrier-airtel .fault")) == ["Blackout"] and tab.count(css(".fault")) == 1
+  expect tab.texts(css(".heard")).map(it => it == "Gone quiet") == [false, true, false, false]
+  tab.click("+1 hour")
+  tab.click("+1 hour")
+  expect tab.count(css(".fault")) == 0 and not tab.is_visible("Gone quiet")
+}
+
+test "an outage's report matches a recount" {
+  tab = paused_tab()
+  tab.type("Length of an outage", "for 1 h")
+  inject(tab, "all networks", "Data down")
+  tab.click("+1 day")
+
+  var week = twin_week()
+  week.start_outage(Carrier.all, :data_down, 60)
+  week.run_until(week.now + 1440)
+  during =
+    week.runs.map(run => run.outbox.messages.filter(it => 2100 <= it.update.created_at < 2160))
+  useful = during.map(messages => messages.count(it => was_useful(it, week)))
+  expect useful[0] > useful[3]
+  expect tab.texts(css("#outages li p")) == [
+    "From Tue 11:00, for 1 h",
+    "{useful[0]} of {during[0].size} arrived while useful. With no texts, {useful[3]} would have.",
+  ]
+}
+
+test "nothing is confirmed in a total blackout" {
+  tab = paused_tab()
+  before = tab.texts(css("#confirmed .figure"))
+  inject(tab, "all networks", "Blackout")
+  tab.click("+1 hour")
+  expect tab.texts(css("#confirmed .figure")) == before
+  tab.click("End Blackout on all networks")
+  tab.click("+1 hour")
+  expect tab.is_visible("From Tue 11:00, for 1 h")
+  expect tab.texts(css("#confirmed .figure")) != before
+}
+
+test "the same outage can't be started twice, and one that's taken back leaves no report" {
+  tab = paused_tab()
+  inject(tab, "Glo", "Congestion")
+  expect tab.texts(css("#outages h3")) == ["Congestion on Glo"]
+  tab.click("Break Glo")
+  expect tab.is_disabled(css("button[aria-label=Congestion]"))
+  tab.click("End now: Congestion on Glo")
+  expect tab.count(css("#outages h3, .fault")) == 0
+}
