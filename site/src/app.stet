@@ -2,6 +2,7 @@ import widgets/tooltips
 import ./views/figures { Figures }
 import ./views/inspector { Inspector }
 import ./views/outage_reports { OutageReports }
+import ./views/timeline { Timeline }
 import ./views/top_bar { TopBar }
 import ./views/wall { Wall }
 
@@ -13,6 +14,7 @@ view Page() {
       <div class="beside">
         <div class="stack">
           <Wall/>
+          <Timeline/>
         </div>
         <Inspector/>
       </div>

@@ -1,5 +1,5 @@
 // The page's state, and all the ways to change it.
-import ./city/city { Carrier, City, opening_time }
+import ./city/city { Carrier, City, closing_time, opening_time }
 import ./city/outage { Fault }
 import ./rules/clock { day_length, hour }
 import ./simulation/week { Week }
@@ -10,7 +10,6 @@ const opening_minute = day_length + 11 * hour
 // In the first week, this phone has two updates waiting by then.
 const opening_phone = 22
 
-const closing_time = 22 * hour
 const night_speedup = 20
 const starting_limit = 600
 

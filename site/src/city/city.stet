@@ -6,6 +6,10 @@ import ./routine { Diary, Routine }
 
 pub const opening_time = 7 * hour
 pub const last_order_time = 17 * hour
+
+// Even the slowest order has been delivered by now.
+pub const closing_time = 22 * hour
+
 const first_order_number = 1001
 
 const names: List<Text> = [
