@@ -1,4 +1,5 @@
 import widgets/tooltips
+import ./views/comparison { Comparison }
 import ./views/figures { Figures }
 import ./views/inspector { Inspector }
 import ./views/outage_reports { OutageReports }
@@ -18,7 +19,10 @@ view Page() {
         </div>
         <Inspector/>
       </div>
-      <OutageReports/>
+      <div class="beside">
+        <Comparison/>
+        <OutageReports/>
+      </div>
     </main>
     <tooltips.Tooltips/>
   </div>

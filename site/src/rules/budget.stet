@@ -17,6 +17,8 @@ pub fn Budget.new(daily_limit: Size) -> Budget {
 
 pub fn Allowance.texts_left(self) -> Int { (@limit - @spent) / text_price }
 
+pub fn Budget.total_spent(self) -> Int { @days.sum(day => day.spent) }
+
 pub fn Budget.pay_for_text(edit self, today: Day) -> Bool {
   claim result == (old @days[today].spent + text_price <= old @days[today].limit)
   claim every day in 0..days_in_week { @days[day].limit == (old @days)[day].limit }

@@ -1,0 +1,26 @@
+import test_tabs { css }
+import ./helpers { paused_tab, percent_useful, twin_week, urgent_ones }
+
+with test_tabs
+
+test "each strategy's figures match a recount of its own run" {
+  tab = paused_tab()
+  week = twin_week()
+  for run in week.runs {
+    messages = run.outbox.messages
+    expect tab.texts(css("#strategy-{run.strategy.name} dd")) == [
+      "{percent_useful(messages, week)}%",
+      "{percent_useful(urgent_ones(messages), week)}%",
+      "₦{(6 * run.outbox.sends.count(send => send.channel == :text)).with_commas()}",
+    ]
+  }
+}
+
+test "a new budget applies to every strategy" {
+  tab = paused_tab()
+  bills = css("#comparison dl div:last-child dd")
+  before = tab.texts(bills)
+  tab.type("Daily text budget", "0")
+  tab.click("+1 day")
+  expect before.size == 4 and tab.texts(bills) == before
+}
