@@ -5,9 +5,6 @@ import ../rules/clock { Minute }
 import ../rules/update { Update }
 import ./habit { Forecast, Spells }
 
-// A silent network is suspect if at least this many of its phones are usually online by now.
-const fewest_missed_phones = 2
-
 pub type Watch {
   pub readonly carriers: List<Carrier>,
   pub readonly online: List<Spells>,
@@ -33,10 +30,16 @@ pub fn Watch.observe(edit self, has_checked_in: [Bool], now: Minute) {
   }
 
   for carrier in Carrier.all {
-    if not is_heard[Int(carrier)] and @usually_online(carrier, now) >= fewest_missed_phones {
+    if not is_heard[Int(carrier)] and @is_silence_odd(carrier, now) {
       @quiet[Int(carrier)].note(now)
     }
   }
+}
+
+// It takes two missing phones to cast doubt on a network, but only one to keep that doubt alive.
+fn Watch.is_silence_odd(self, carrier: Carrier, now: Minute) -> Bool {
+  was_quiet = now > 0 and @is_quiet(carrier, now - 1)
+  @usually_online(carrier, now) >= if was_quiet { 1 } else { 2 }
 }
 
 pub fn Watch.is_online(self, phone: Size, now: Minute) -> Bool { @online[phone].has(now) }

@@ -19,3 +19,11 @@ test "one check-in shows that its own network is up" {
   unheard.observe([false, false, false, true], 1440 + 600)
   expect not heard.is_quiet(:glo, 1440 + 600) and unheard.is_quiet(:glo, 1440 + 600)
 }
+
+test "one missing phone keeps a network in doubt, but doesn't put it there" {
+  var watch = after_monday()
+  for minute in [601, 603] { watch.observe([true, false, false, false], minute) }
+  for minute in 600..=603 { watch.observe([false; 4], 1440 + minute) }
+  expect [600, 601, 602, 603].map(it => watch.is_quiet(:glo, 1440 + it))
+    == [true, true, false, false]
+}
