@@ -15,7 +15,7 @@ pub view OutageReports() {
   <section class="panel" id="outages" tabindex="-1">
     <hgroup>
       <h2>"Your outages"</h2>
-      <p>"What became of the updates that came in during each."</p>
+      <p>"What became of new updates on the broken network."</p>
     </hgroup>
     if @indexes.is_empty() {
       <p class="empty">
@@ -47,13 +47,13 @@ view Report(outage: Outage, on.end) {
     </header>
     <OutcomeBar tally={@ours}/>
     <p class="hint">
-      "{@ours.useful()} of {@ours.total()} arrived while useful. With no texts, {@without_texts.useful()} would have."
+      "{@ours.useful()} of {@ours.total()} arrived in time, against {@without_texts.useful()} with no texts."
     </p>
   </li>
 }
 
 fn tally_during(outage: Outage, strategy: Strategy) -> Tally {
-  Tally(
-    created_between(session.week.runs[Int(strategy)].outbox.messages, outage.from, outage.until)
-  )
+  messages = session.week.runs[Int(strategy)].outbox.messages
+  during = created_between(messages, outage.from, outage.until)
+  Tally(during.filter(it => outage.carriers.has(session.city.customers[it.update.phone].carrier)))
 }

@@ -1,5 +1,4 @@
 import test_tabs { BrowserTab, css }
-import ../city/city { Carrier }
 import ./helpers { paused_tab, twin_week, was_useful }
 
 with test_tabs
@@ -20,22 +19,25 @@ test "an outage stops only its own network, is noticed, and ends on time" {
   expect tab.count(css(".fault")) == 0 and not tab.is_visible("Gone quiet")
 }
 
-test "an outage's report matches a recount" {
+test "an outage's report matches a recount of its own network's updates" {
   tab = paused_tab()
   tab.type("Length of an outage", "for 1 h")
-  inject(tab, "all networks", "Data down")
+  inject(tab, "MTN", "Data down")
   tab.click("+1 day")
 
   var week = twin_week()
-  week.start_outage(Carrier.all, :data_down, 60)
+  week.start_outage([:mtn], :data_down, 60)
   week.run_until(week.now + 1440)
-  during =
-    week.runs.map(run => run.outbox.messages.filter(it => 2100 <= it.update.created_at < 2160))
+  during = week.runs.map(
+    run => run.outbox.messages.filter(
+      it => it.update.phone < 12 and 2100 <= it.update.created_at < 2160
+    )
+  )
   useful = during.map(messages => messages.count(it => was_useful(it, week)))
   expect useful[0] > useful[3]
   expect tab.texts(css("#outages li p")) == [
     "From Tue 11:00, for 1 h",
-    "{useful[0]} of {during[0].size} arrived while useful. With no texts, {useful[3]} would have.",
+    "{useful[0]} of {during[0].size} arrived in time, against {useful[3]} with no texts.",
   ]
 }
 
