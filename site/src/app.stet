@@ -1,21 +1,24 @@
 import widgets/tooltips
+import ./session
 import ./views/comparison { Comparison }
 import ./views/figures { Figures }
 import ./views/inspector { Inspector }
 import ./views/outage_reports { OutageReports }
 import ./views/timeline { Timeline }
 import ./views/top_bar { TopBar }
+import ./views/verdict { Verdict }
 import ./views/wall { Wall }
 
 view Page() {
   <div class="dark">
     <TopBar/>
     <main>
+      if session.week.is_over() { <Verdict/> }
       <Figures/>
       <div class="beside">
         <div class="stack">
           <Wall/>
-          <Timeline/>
+          <Timeline key={session.restarts}/>
         </div>
         <Inspector/>
       </div>

@@ -24,6 +24,7 @@ pub var week = open_week(1, starting_limit)
 pub var daily_limit: Size = starting_limit
 pub var speed = Speed.slow
 pub var selected_phone: Size = opening_phone
+pub var restarts = 0
 var is_paused = false
 
 pub live city = @week.city
@@ -76,3 +77,12 @@ pub fn start_outage(carriers: [Carrier], fault: Fault, minutes: Size) {
 }
 
 pub fn end_outage(index: Size) { @week.end_outage(index) }
+
+pub fn replay_week() { start_over(@city.seed) }
+
+pub fn start_another_week() { start_over(@city.seed + 1) }
+
+fn start_over(seed: Int) {
+  @week = open_week(seed, @daily_limit)
+  @restarts += 1
+}

@@ -1,4 +1,5 @@
 import icons { Icon }
+import widgets/menus
 import ../rules/clock { day_length, day_name, day_of, hour, time_text }
 import ../session { Speed }
 
@@ -34,6 +35,11 @@ pub view TopBar() {
       <button class="ghost" disabled={@is_over} on.click={session.skip_ahead(day_length)}>
         "+1 day"
       </button>
+      <menus.Menu class="ghost icon" aria-label="Start over" data-tip="Start over">
+        view label() { <Icon name={icons.rotate_ccw}/> }
+        <menus.MenuItem on.click={session.replay_week()}>"Replay this week"</menus.MenuItem>
+        <menus.MenuItem on.click={session.start_another_week()}>"Try another week"</menus.MenuItem>
+      </menus.Menu>
     </div>
   </header>
 }
