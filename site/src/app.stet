@@ -4,6 +4,7 @@ import ./views/comparison { Comparison }
 import ./views/figures { Figures }
 import ./views/inspector { Inspector }
 import ./views/outage_reports { OutageReports }
+import ./views/overlays { OverlayDialog }
 import ./views/timeline { Timeline }
 import ./views/top_bar { TopBar }
 import ./views/verdict { Verdict }
@@ -27,6 +28,7 @@ view Page() {
         <OutageReports/>
       </div>
     </main>
+    if session.overlay is some(overlay) { <OverlayDialog overlay={overlay}/> }
     <tooltips.Tooltips/>
   </div>
 }

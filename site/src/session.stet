@@ -20,11 +20,17 @@ pub table Speed | label: Str | beat: Duration | minutes: Int {
   fast          | "Fast"     | 100ms          | 6
 }
 
+// The clock holds still while one of these is being read.
+pub table Overlay | title: Str {
+  log             | "Message log"
+}
+
 pub var week = open_week(1, starting_limit)
 pub var daily_limit: Size = starting_limit
 pub var speed = Speed.slow
 pub var selected_phone: Size = opening_phone
 pub var restarts = 0
+pub var overlay: Overlay? = none
 var is_paused = false
 
 pub live city = @week.city
@@ -39,7 +45,7 @@ fn open_week(seed: Int, limit: Size) -> Week {
 }
 
 task play {
-  run while @is_playing
+  run while @is_playing and @overlay is none
   restart on @speed
 
   loop {
@@ -58,6 +64,10 @@ expect [400, 415, 420, 1319, 1320, 1430].map(from => next_beat(from, 1))
   == [420, 420, 421, 1320, 1340, 1450]
 
 pub fn toggle_pause() { @is_paused = not @is_paused }
+
+pub fn open_overlay(chosen: Overlay) { @overlay = chosen }
+
+pub fn close_overlay() { @overlay = none }
 
 pub fn set_speed(chosen: Speed) { @speed = chosen }
 

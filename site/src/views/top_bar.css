@@ -12,7 +12,7 @@ header {
   header { position: sticky; top: 0; z-index: 10; }
 }
 
-hgroup { margin-inline-end: auto; }
+.links { display: flex; margin-inline-end: auto; }
 h1 { font-size: 1.2rem; }
 hgroup p { margin: 0; font-size: 0.8rem; }
 

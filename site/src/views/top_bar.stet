@@ -1,7 +1,7 @@
 import icons { Icon }
 import widgets/menus
 import ../rules/clock { day_length, day_name, day_of, hour, time_text }
-import ../session { Speed }
+import ../session { Overlay, Speed }
 
 pub view TopBar() {
   live is_daylight = 7 * hour <= session.now % day_length < 19 * hour
@@ -12,6 +12,11 @@ pub view TopBar() {
       <h1>"Reaching Phones That Sleep"</h1>
       <p>"A simulated week of deliveries in Lagos"</p>
     </hgroup>
+    <div class="links">
+      for overlay in Overlay.all {
+        <button class="ghost" on.click={session.open_overlay(overlay)}>{overlay.title}</button>
+      }
+    </div>
     <p class="clock" class.daylight={@is_daylight}>
       <Icon name={if @is_daylight { icons.sun } else { icons.moon }}/>
       "{day_name(day_of(session.now))} "
