@@ -1,5 +1,7 @@
+import widgets/shortcuts
 import widgets/tooltips
 import ./session
+import ./views/commands { commands, perform }
 import ./views/comparison { Comparison }
 import ./views/figures { Figures }
 import ./views/inspector { Inspector }
@@ -11,7 +13,12 @@ import ./views/verdict { Verdict }
 import ./views/wall { Wall }
 
 view Page() {
-  <div class="dark">
+  var listener = shortcuts.Listener()
+
+  <div
+    class="dark"
+    on.keydown={if @listener.press(event, commands) is some(shortcut) { perform(shortcut) }}
+  >
     <TopBar/>
     <main>
       if session.week.is_over() { <Verdict/> }

@@ -23,3 +23,15 @@ test "the week doesn't slip by in a hidden tab" {
   tab.show()
   expect tab.texts(css(".clock")) == ["Tuesday 11:00"]
 }
+
+test "the keys drive the clock, and open the guide" {
+  tab = open_tab("/")
+  for key in ["p", "m", "h", "d"] { tab.press(key) }
+  wait(5s)
+  expect tab.texts(css(".clock")) == ["Wednesday 12:01"]
+  tab.press("?")
+  expect tab.texts(css(".lifetime b")) == ["3 h", "2 h 30 min", "1 h 30 min", "25 min", "2 h"]
+  tab.press("d")
+  tab.click("Close")
+  expect tab.texts(css(".clock")) == ["Wednesday 12:01"]
+}

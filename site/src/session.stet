@@ -23,6 +23,7 @@ pub table Speed | label: Str | beat: Duration | minutes: Int {
 // The clock holds still while one of these is being read.
 pub table Overlay | title: Str {
   log             | "Message log"
+  guide           | "How it works"
 }
 
 pub var week = open_week(1, starting_limit)

@@ -1,6 +1,7 @@
 import icons { Icon }
 import widgets/dialog
 import ../session { Overlay }
+import ./guide { Guide }
 import ./message_log { MessageLog }
 
 pub view OverlayDialog(overlay: Overlay) {
@@ -17,6 +18,7 @@ pub view OverlayDialog(overlay: Overlay) {
     </header>
     match overlay {
       :log => <MessageLog/>
+      :guide => <Guide/>
     }
   </dialog.Dialog>
 }

@@ -1,0 +1,62 @@
+import icons { Icon }
+import widgets/shortcuts
+import ../rules/budget { text_price }
+import ../rules/clock { span_text }
+import ../rules/update { Stage }
+import ./commands { commands }
+import ./marks { naira, stage_icon }
+
+pub view Guide() {
+  <div class="guide">
+    <p class="lead">
+      "You run operations for a delivery app, and most of your customers turn data on only a few "
+      "times a day. A push is free but needs data. A text costs {naira(text_price)} and only needs a "
+      "signal. You can see why each phone is silent, but the console can't."
+    </p>
+    <Choices/>
+    <Lifetimes/>
+    <Promises/>
+    <section>
+      <h3>"Keys"</h3>
+      <shortcuts.Sheet commands={commands}/>
+    </section>
+  </div>
+}
+
+view Choices() {
+  <section>
+    <h3>"What the console does"</h3>
+    <p><b>"It waits"</b>" if the phone usually woke in time on earlier days."</p>
+    <p><b>"It replaces"</b>" a waiting update when the order moves on."</p>
+    <p>
+      <b>"It pays for a text"</b>
+      " if the phone is unlikely to wake, its network has gone quiet, or an urgent push gets no receipt."
+    </p>
+    <p><b>"It keeps money back"</b>" for more urgent news later in the day."</p>
+  </section>
+}
+
+view Lifetimes() {
+  <section>
+    <h3>"How long news stays useful"</h3>
+    for stage in Stage.all {
+      <p class="lifetime">
+        <span class="token"><Icon name={stage_icon(stage)}/></span>
+        "{stage.label} "
+        if stage.is_urgent() { <span class="badge warning">"Urgent "</span> }
+        <b>{span_text(stage.lifetime)}</b>
+      </p>
+    }
+    <p class="hint">"Newer news about the order ends it sooner."</p>
+  </section>
+}
+
+view Promises() {
+  <section>
+    <h3>"What you can't break"</h3>
+    <p>"A phone never shows an older update for an order after a newer one."</p>
+    <p>"An expired message is never sent."</p>
+    <p>"Texts never cost more than the day's budget."</p>
+    <p>"A message is confirmed only when its receipt comes back."</p>
+  </section>
+}
