@@ -23,7 +23,8 @@ ul, ol { padding: 0; list-style: none; }
 
 main { display: grid; grid-template-columns: minmax(0, 1fr); gap: 1rem; padding: 1rem var(--gutter) 3rem; }
 
-.beside { --gap: 1rem; display: grid; grid-template-columns: minmax(0, 1fr); gap: 1rem; }
+.stack { gap: 1rem; }
+.beside { display: grid; grid-template-columns: minmax(0, 1fr); gap: 1rem; }
 
 @media (width > 70rem) {
   .beside { grid-template-columns: minmax(0, 1fr) 23rem; }

@@ -35,3 +35,19 @@ test "the keys drive the clock, and open the guide" {
   tab.click("Close")
   expect tab.texts(css(".clock")) == ["Wednesday 12:01"]
 }
+
+test "the page fits a phone, a tablet and a small laptop" {
+  tab = open_tab("/")
+  tab.click("Pause")
+  for width in [360, 800, 1130] {
+    tab.resize(width, 800)
+    expect not tab.overflows_horizontally(css("html"))
+  }
+}
+
+test "random use never breaks the page" {
+  set_time_limit(120s)
+  tab = open_tab("/")
+  tab.run_random_steps(80)
+  expect tab.count(css(".tile")) == 48
+}

@@ -9,7 +9,7 @@ pub const patience = 5
 
 // The console uses the first. The others are run on the same week, to measure it against.
 pub table Strategy | label: Str         | summary: Str {
-  learned          | "This console"     | "Texts by each phone's habits and the news's urgency"
+  learned          | "This console"     | "Texts phones that are unlikely to wake, urgent news first"
   urgent_only      | "Text urgent news" | "Texts all urgent news for offline phones, while money lasts"
   eager            | "Text everything"  | "Texts any news for offline phones, while money lasts"
   push_only        | "Never text"       | "Waits for each phone to wake"

@@ -11,7 +11,7 @@ pub view Figures() {
 
   <div class="figures">
     <Figure id="useful" title="Arrived while useful" figure={percent_text(@all)}>
-      "{@all.useful().with_commas()} of {@all.settled().with_commas()} updates, and {percent_text(@urgent)} of urgent ones"
+      "{@all.useful().with_commas()} of {@all.settled().with_commas()} · {percent_text(@urgent)} of urgent news"
     </Figure>
     <Figure id="waiting" title="Waiting now" figure="{@all.of(:waiting)}">
       "{@all.of(:replaced).with_commas()} replaced and {@all.of(:expired).with_commas()} expired so far"

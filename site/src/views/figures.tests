@@ -13,7 +13,7 @@ test "each figure matches a recount" {
   urgent = percent_useful(urgent_ones(messages), week)
   expect tab.texts(css("#useful p")) == [
     "{percent_useful(messages, week)}%",
-    "{useful} of {messages.size - waiting} updates, and {urgent}% of urgent ones",
+    "{useful} of {messages.size - waiting} · {urgent}% of urgent news",
   ]
 
   replaced = messages.count(it => it.status == :replaced)

@@ -24,7 +24,7 @@ pub view OutageMenu(carriers: List<Carrier>, children: view(), ...button) {
         disabled={carriers.all(it => faults_on(it, session.week.outages, session.now).has(fault))}
         on.click={session.start_outage(carriers, fault, @outage_minutes)}
       >
-        <span>
+        <span class="choice">
           "{fault.label} for {span_text(@outage_minutes)}"
           <br/> <span class="hint">{fault.effect}</span>
         </span>

@@ -14,6 +14,7 @@ test "an outage stops only its own network, is noticed, and ends on time" {
   tab.click("+1 hour")
   expect tab.texts(css("#carrier-airtel .fault")) == ["Blackout"] and tab.count(css(".fault")) == 1
   expect tab.texts(css(".heard")).map(it => it == "Gone quiet") == [false, true, false, false]
+  expect 0 < tab.count(css(".cut-off")) == tab.count(css("#carrier-airtel .state-online"))
   tab.click("+1 hour")
   tab.click("+1 hour")
   expect tab.count(css(".fault")) == 0 and not tab.is_visible("Gone quiet")

@@ -36,6 +36,7 @@
 }
 
 .state-online { border-color: var(--push); background: #12463c; box-shadow: 0 0 14px #3ddc9750; }
+.body.cut-off { border-color: #8b93ad; background: #343b55; color: var(--foreground); box-shadow: none; }
 .state-dead { border-color: #272c42; background: #04050a; }
 
 .landing {

@@ -20,6 +20,8 @@ fn inspect(phone: Size) {
 // `pile` has the messages that are waiting for this phone.
 pub view PhoneTile(customer: Customer, pile: [Message]) {
   live state = customer.diary.at(session.now)
+  live is_cut_off =
+    @state == :online and not session.week.watch.is_online(customer.phone, session.now)
   live latest = session.week.console().network.handsets[customer.phone].screen.last()
 
   <button
@@ -29,8 +31,8 @@ pub view PhoneTile(customer: Customer, pile: [Message]) {
     aria-pressed={session.selected_phone == customer.phone}
     on.click={inspect(customer.phone)}
   >
-    <span class="body state-{@state.name}">
-      <Icon name={state_icon(@state)}/>
+    <span class="body state-{@state.name}" class.cut-off={@is_cut_off}>
+      <Icon name={if @is_cut_off { icons.cloud_off } else { state_icon(@state) }}/>
       if @latest is some(shown) and session.now - shown.shown_at < glow_minutes {
         <span key={shown.shown_at} class="landing tone-by_{shown.channel.name}">
           <Icon name={channel_icon(shown.channel)}/>

@@ -15,5 +15,6 @@ li {
 
 .title { font-weight: 600; }
 li .hint { font-size: 0.72rem; }
+button { border: 1px solid var(--input); }
 .why { grid-column: 1 / -1; font-size: 0.8rem; }
 .why b { color: var(--text); }

@@ -16,7 +16,7 @@ pub view Queue(customer: Customer) {
   <div class="queue" tabindex="-1">
     <h3>"Waiting for {customer.name}"</h3>
     if @ids.is_empty() {
-      <p class="hint">"Nothing is waiting. Try a phone with a white token on it."</p>
+      <p class="hint">"Nothing is waiting. A phone gets a white token when something is."</p>
     }
     <ul>
       for id in @ids { <Entry id={id} message={session.messages[id]}/> }

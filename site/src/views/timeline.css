@@ -2,12 +2,13 @@
 .day { display: grid; margin: 0; padding: 0; }
 
 header :global([role="tablist"]) { gap: 0; margin: 0; }
-header :global([role="tab"]) { display: grid; justify-items: center; gap: 0; width: 2.8rem; padding: 0 0 0.3rem; font-size: 0.8rem; }
+header :global([role="tab"]) { display: grid; justify-items: center; gap: 0; width: 2.6rem; padding: 0 0 0.3rem; font-size: 0.8rem; }
 
 .chart {
   display: grid;
   grid-template: minmax(8rem, 1fr) auto / auto 1fr;
   gap: 0.2rem 0.4rem;
+  padding-top: 1.1rem;
   font-size: 0.72rem;
   color: var(--muted-foreground);
 }
@@ -30,7 +31,8 @@ header :global([role="tab"]) { display: grid; justify-items: center; gap: 0; wid
 
 .band span {
   display: block;
-  margin-top: -0.6rem;
+  margin-top: -1.1rem;
+  line-height: 1.1rem;
   padding-inline: 0.3rem;
   overflow: hidden;
   background: #4a2439;

@@ -50,15 +50,17 @@ view CarrierRow(carrier: Carrier, waiting: [Message]) {
   >
     <div class="mast">
       <h3><Icon name={icons.radio_tower}/>{carrier.label}</h3>
-      <p class="faults">
-        for fault in @faults { <span class="fault">{fault.label}</span> }
-      </p>
       <p class="heard" class.quiet={@is_quiet}>
         if @is_quiet { "Gone quiet" } else { "{@online} online" }
       </p>
-      <OutageMenu class="small" carriers={[carrier]} aria-label="Break {carrier.label}">
-        "Break"
-      </OutageMenu>
+      <div class="tools">
+        <OutageMenu class="small" carriers={[carrier]} aria-label="Break {carrier.label}">
+          "Break"
+        </OutageMenu>
+        <p class="faults">
+          for fault in @faults { <span class="fault">{fault.label}</span> }
+        </p>
+      </div>
     </div>
     <div class="phones">
       for customer in @customers {
@@ -76,6 +78,7 @@ view Legend() {
     for state in PhoneState.all {
       <li><Icon class="state-{state.name}" name={state_icon(state)}/>{state.label}</li>
     }
+    <li><Icon name={icons.cloud_off}/>"Cut off"</li>
     <li><span class="token"><Icon name={stage_icon(:packed)}/></span>"Waiting"</li>
     <li><span class="token sent"><Icon name={stage_icon(:packed)}/></span>"Sent, no receipt"</li>
     for channel in Channel.all {

@@ -1,0 +1,1 @@
+.choice { padding-block: 0.4rem; }
