@@ -9,7 +9,7 @@
   --popover: light-dark(#fff, #19203c);
   --muted: light-dark(#f7f7fa, #182039);
   --secondary: light-dark(#f3f3f7, #1e2746);
-  --accent: light-dark(#eeeef4, #252f54);
+  --accent: light-dark(#eeeef4, #222b4e);
   --border: light-dark(#ddd, #252d4c);
 
   --push: #3ddc97;
