@@ -29,6 +29,10 @@ pub type Outbox {
         == @budget.days[day].spent
       and @budget.days[day].spent <= @budget.days[day].limit
   }
+  // Only the operations lead moves a limit, so none is ever raised to make room for a text.
+  claim every method except [set_daily_limit] {
+    every day, was in old @budget.days { @budget.days[day].limit == was.limit }
+  }
   // A confirmed message holds the receipt for that very update.
   claim every message in @messages {
     if message.status is :confirmed(receipt, _) { receipt.shown.update == message.update }
@@ -48,6 +52,8 @@ pub type Outbox {
   claim every id in 0..@first_waiting { not @messages[id].is_waiting() }
 
 pub fn Outbox.new(daily_limit: Size) -> Outbox {
+  claim result.messages.is_empty() and every day in result.budget.days { day.limit == daily_limit }
+
   Outbox { messages: [], sends: [], budget: Budget(daily_limit), first_waiting: 0 }
 }
 
@@ -130,6 +136,10 @@ pub fn Outbox.confirm(edit self, receipt: Receipt, now: Minute) {
 }
 
 pub fn Outbox.set_daily_limit(edit self, limit: Size, now: Minute) {
+  claim every day, was in old @budget.days {
+    @budget.days[day].limit == if day < now / 1440 { was.limit } else { max(limit, was.spent) }
+  }
+
   @budget.set_limit(limit, day_of(now))
 }
 
