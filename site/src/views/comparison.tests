@@ -24,3 +24,17 @@ test "a new budget applies to every strategy" {
   tab.click("+1 day")
   expect before.size == 4 and tab.texts(bills) == before
 }
+
+test "a strategy's bar is divided as its outcomes are, and says so" {
+  tab = paused_tab()
+  outcomes = twin_week().runs[3].outbox.messages.map(it => it.outcome())
+  for outcome in Set.of(outcomes) {
+    count = outcomes.count(it => it == outcome)
+    part = css("#strategy-push_only .tone-{outcome.name}")
+    bar = css("#strategy-push_only .outcome-bar")
+    share = tab.bounding_box(part).width / tab.bounding_box(bar).width
+    expect (share * F64(outcomes.size)).round() == F64(count)
+    label = tab.attribute(bar, "aria-label") else ""
+    expect label.split_text(", ").any(it => it == "{count} {outcome.label.lower_ascii()}")
+  }
+}

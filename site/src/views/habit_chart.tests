@@ -3,7 +3,7 @@ import ./helpers { paused_tab, twin_week }
 
 with test_tabs
 
-test "the marks start when the phone really woke, and none is in the future" {
+test "the marks cover the times that the phone was really online, and none is in the future" {
   tab = paused_tab()
   week = twin_week()
   diary = week.city.customers[22].diary
@@ -11,7 +11,10 @@ test "the marks start when the phone really woke, and none is in the future" {
   for minute in 1..=week.now {
     if diary.at(minute) != :online or diary.at(minute - 1) == :online { continue }
     wakes += 1
-    expect tab.count(css("#habit-{minute / 1440} .spell[x=\"{minute % 1440}\"]")) == 1
+    var length = 0
+    while diary.at(minute + length) == :online { length += 1 }
+    mark = css("#habit-{minute / 1440} .spell[x=\"{minute % 1440}\"]")
+    expect tab.attribute(mark, "width") == "{max(length, 10)}"
   }
 
   expect wakes > 2 and tab.count(css(".spell")) == wakes

@@ -27,3 +27,13 @@ test "a drop says why it happened" {
     == "Mon 12:29: hid “Packed”, which came after newer news."
   expect describe(Drop { update, at: 750 }) == "Mon 12:30: hid “Packed”, which expired on its way."
 }
+
+test "a phone mentions only what it hid itself" with test_tabs {
+  tab = paused_tab()
+  drops = twin_week().console().network.drops
+  for phone in 18..24 {
+    tab.click(css("#phone-{phone}"))
+    own = drops.last_where(drop => drop.update.phone == phone)
+    expect tab.texts(css(".dropped")).first() == own.map(drop => describe(drop))
+  }
+}

@@ -9,13 +9,21 @@ test "each phone shows its own state, its own pile, and what has just landed on 
   var week = twin_week()
   week.run_until(week.now + 60)
   for phone, customer in week.city.customers {
-    pile = week.console().outbox.messages.count(it => it.update.phone == phone and it.is_waiting())
+    pile = week.console().outbox.messages.filter(it => it.update.phone == phone and it.is_waiting())
     is_lit = week.console().network.handsets[phone].screen.any(it => it.shown_at > week.now - 4)
     expect tab.count(css("#phone-{phone} .state-{customer.diary.at(week.now).name}")) == 1
-    expect tab.count(css("#phone-{phone} .token")) == pile
+    expect tab.count(css("#phone-{phone} .token")) == pile.size
+    expect tab.count(css("#phone-{phone} .token.sent")) == pile.count(it => it.was_sent())
     expect tab.is_visible(css("#phone-{phone} .landing")) == is_lit
   }
 
   expect tab.texts(css(".heard"))
     == Carrier.all.map(it => "{tab.count(css("#carrier-{it.name} .state-online"))} online")
+}
+
+test "picking a phone names its owner and its state" {
+  tab = paused_tab()
+  tab.click("Fatima: Battery dead, 2 waiting")
+  expect tab.has_text(css("#inspector h2"), "Fatima in ")
+  expect tab.texts(css("#inspector .badge")) == ["Battery dead"]
 }

@@ -1,0 +1,17 @@
+fn news(phone: Size) -> Update {
+  Update { order: phone, phone, stage: :arriving, created_at: 1440 + 595 }
+}
+
+test "one lost text holds back a whole network's, but only if that network is quiet" {
+  is_glo_heard = each(false, true)
+  var watch = Watch([:glo, :glo, :glo, :mtn]), outbox = Outbox(60)
+  watch.observe([true; 4], 600)
+  outbox.add(news(0))
+  _ = outbox.send(0, :text, 1440 + 595)
+  watch.observe([false, false, is_glo_heard, false], 1440 + 600)
+
+  briefing = Briefing(outbox, Demand(), 1440 + 600)
+  expect briefing.facts_for(news(0), watch).seems_dead
+  expect briefing.facts_for(news(1), watch).seems_dead != is_glo_heard
+  expect not briefing.facts_for(news(3), watch).seems_dead
+}
