@@ -30,12 +30,14 @@ header :global([role="tab"]) { display: grid; justify-items: center; gap: 0; wid
 .band { position: absolute; inset-block: 0; border-inline: 1px dashed var(--alarm); background: #ff70801f; }
 
 .band span {
+  position: relative;
+  z-index: 1;
   display: block;
   margin-top: -1.1rem;
   line-height: 1.1rem;
   padding-inline: 0.3rem;
   overflow: hidden;
-  background: #4a2439;
+  background: #4a2439c0;
   color: var(--foreground);
   text-overflow: ellipsis;
   white-space: nowrap;

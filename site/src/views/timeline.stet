@@ -55,6 +55,7 @@ view Chart(start: Int) {
     open_minutes / bar_minutes,
     i => tally_from(start + i * bar_minutes, bar_minutes),
   )
+  live lines = label_lines(session.week.outages)
   live top = max((@tallies.map(tally => tally.total()).max() else 0).ceil_div(10) * 10, 30)
 
   <div class="chart">
@@ -62,7 +63,9 @@ view Chart(start: Int) {
       <span>"{@top}"</span><span>"{@top / 2}"</span><span>"0"</span>
     </div>
     <div class="plot">
-      for i, outage in session.week.outages key i { <Band outage={outage} start={start}/> }
+      for i, outage in session.week.outages key i {
+        <Band outage={outage} start={start} line={@lines[i]}/>
+      }
       for i, tally in @tallies key i {
         <Bar tally={tally} from={start + i * bar_minutes} top={@top}/>
       }
@@ -83,7 +86,20 @@ view Bar(tally: Tally, from: Int, top: Int) {
   </div>
 }
 
-view Band(outage: Outage, start: Int) {
+// Gives each outage's label the first line that's free, so that those which overlap can all be
+// read.
+fn label_lines(outages: [Outage]) -> List<Int> {
+  var lines = List<Int>(), busy_until = List.filled(outages.size, 0)
+  for outage in outages {
+    line = busy_until.find_where(until => until <= outage.from) else panic("each has a line")
+    busy_until[line] = outage.until
+    lines.push(line)
+  }
+
+  lines
+}
+
+view Band(outage: Outage, start: Int, line: Int) {
   live from = max(outage.from - start, 0)
   live until = min(outage.until - start, open_minutes)
 
@@ -93,7 +109,7 @@ view Band(outage: Outage, start: Int) {
       style.left="{percent(@from, open_minutes)}%"
       style.width="{percent(@until - @from, open_minutes)}%"
     >
-      <span>{outage.title()}</span>
+      <span style.translate="0 {100 * line}%">{outage.title()}</span>
     </div>
   }
 }

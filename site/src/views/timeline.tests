@@ -50,3 +50,9 @@ test "the chart follows today until an earlier day is picked" {
   tab.click("+1 day")
   expect tab.has_text(selected, "Mon")
 }
+
+test "outages that overlap have their labels on different lines" {
+  outages =
+    [0, 50, 100].map(from => Outage { carriers: [:glo], fault: :blackout, from, until: from + 100 })
+  expect label_lines(outages) == [0, 1, 0]
+}
