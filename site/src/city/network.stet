@@ -3,7 +3,7 @@ import random
 import ../rules/clock { Minute }
 import ../rules/handset { Handset, Receipt }
 import ../rules/outbox { Send }
-import ../rules/update { Channel, Update }
+import ../rules/update { Channel, Update, transit_minutes }
 import ./outage { Link }
 
 type Cargo = message(Update) | receipt(Receipt)
@@ -60,7 +60,7 @@ fn Network.hand_over(edit self, update: Update, channel: Channel, link: Link, no
 
 fn Network.launch(edit self, cargo: Cargo, phone: Size, channel: Channel, link: Link, now: Minute) {
   if @rng.chance(@loss_rate) { return }
-  var packet = Packet { cargo, phone, channel, due_at: now + 1 }
+  var packet = Packet { cargo, phone, channel, due_at: now + transit_minutes }
   if link.is_congested and packet.can_wait() { packet.due_at += @rng.between(15, 120) }
   @packets.push(packet)
 }

@@ -34,6 +34,7 @@ pub table Decision | channel: Channel? {
   save_budget      | none
   out_of_budget    | none
   unreachable      | none
+  too_late         | none
 }
 
 pub fn Strategy.decide(self, message: Message, facts: Facts, now: Minute) -> Decision {
@@ -47,6 +48,11 @@ pub fn Strategy.decide(self, message: Message, facts: Facts, now: Minute) -> Dec
       }
   }
 
+  // No strategy says that it's paying for a text that's a repeat, or would land too late.
+  claim if result == :text {
+    message.texted_at is none and now + 1 < message.update.expires_at()
+  }
+
   // A phone that's awake is never kept waiting.
   claim if facts.is_online and not message.was_sent() { result == :push }
 
@@ -54,22 +60,23 @@ pub fn Strategy.decide(self, message: Message, facts: Facts, now: Minute) -> Dec
     return :await_receipt
   }
 
-  if not facts.is_online { return @decide_offline(message, facts) }
-  if self == :learned and is_push_stuck(message, facts) { :text } else { :push }
+  if not facts.is_online { return @decide_offline(message, facts, now) }
+  if self == :learned and is_push_stuck(message, facts, now) { :text } else { :push }
 }
 
 fn is_recent(sent_at: Minute?, now: Minute) -> Bool { sent_at is some(at) and now - at < patience }
 
 // The phone is checking in, yet urgent news that was pushed to it has had no receipt.
-fn is_push_stuck(message: Message, facts: Facts) -> Bool {
+fn is_push_stuck(message: Message, facts: Facts, now: Minute) -> Bool {
   message.pushed_at is not none
-    and message.texted_at is none
+    and message.is_textable(now)
     and message.update.stage.is_urgent()
     and facts.texts_left > facts.reserve
 }
 
-fn Strategy.decide_offline(self, message: Message, facts: Facts) -> Decision {
+fn Strategy.decide_offline(self, message: Message, facts: Facts, now: Minute) -> Decision {
   if message.texted_at is not none { return :await_receipt }
+  if not message.update.has_time_for_text(now) { return :too_late }
   wanted: Decision = match self {
     :learned => weigh(facts)
     :urgent_only if message.update.stage.is_urgent() => :text

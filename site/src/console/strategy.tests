@@ -44,3 +44,11 @@ test "the other strategies ignore habits" {
   expect Strategy.all.map(it => it.decide(news(:packed), sleeper, 600))
     == [:text, :await_phone, :text, :await_phone]
 }
+
+test "in an update's last minute, a stuck push is pushed again, and a sleeper isn't texted" {
+  stuck = Message { ..news(:arriving), pushed_at: 600 }
+  awake = Facts { ..sleeper, is_online: true }
+  expect [623, 624].map(now => Strategy.learned.decide(stuck, awake, now)) == [:text, :push]
+  expect [623, 624].map(now => Strategy.learned.decide(news(:arriving), sleeper, now))
+    == [:text, :too_late]
+}

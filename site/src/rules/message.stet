@@ -26,6 +26,10 @@ pub fn Message.is_waiting(self) -> Bool { @status is :waiting }
 
 pub fn Message.was_sent(self) -> Bool { @pushed_at is not none or @texted_at is not none }
 
+pub fn Message.is_textable(self, now: Minute) -> Bool {
+  @texted_at is none and @update.has_time_for_text(now)
+}
+
 // An update was useful if its receipt says that it was shown before a newer one replaced it. A
 // phone shows nothing that has expired, so that needs no test here.
 pub fn Message.outcome(self) -> Outcome {

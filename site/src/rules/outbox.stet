@@ -23,11 +23,22 @@ pub type Outbox {
   claim every send in @sends {
     send.at < send.update.created_at + send.update.stage.lifetime
   }
+  // A phone's own inbox can't hide a text, so none was sent that would land once it had expired.
+  claim every send in @sends {
+    if send.channel == :text {
+      send.at + 1 < send.update.created_at + send.update.stage.lifetime
+    }
+  }
   // Each day's bill is just what its texts cost, and is within that day's limit.
   claim every day in 0..days_in_week {
     @sends.count(send => send.channel == :text and send.at / 1440 == day) * text_price
         == @budget.days[day].spent
       and @budget.days[day].spent <= @budget.days[day].limit
+  }
+  // Every text that was paid for has marked a message of its own, so none is paid for twice.
+  claim every update: Update {
+    @sends.count(send => send.channel == :text and send.update == update)
+      == @messages.count(message => message.texted_at is not none and message.update == update)
   }
   // Only the operations lead moves a limit, so none is ever raised to make room for a text.
   claim every method except [set_daily_limit] {
@@ -47,6 +58,8 @@ pub type Outbox {
   claim every method {
     every i, send in old @sends { @sends.get(i) == send }
   }
+  // Nothing but `send` sends anything, or spends any money.
+  claim every method except [send] { @sends == old @sends }
   // Each minute's work starts at `first_waiting`, and misses nothing by that.
   claim @first_waiting <= @messages.size
   claim every id in 0..@first_waiting { not @messages[id].is_waiting() }
@@ -64,7 +77,7 @@ pub fn Outbox.add(edit self, update: Update) {
     if was.is_waiting()
         and was.update.order == update.order
         and Int(was.update.stage) < Int(update.stage) {
-      @messages[id].status == :replaced
+      @messages[id] == Message { ..was, status: :replaced, replaced_at: update.created_at }
     } else {
       @messages[id] == was
     }
@@ -82,6 +95,15 @@ pub fn Outbox.add(edit self, update: Update) {
 }
 
 pub fn Outbox.expire(edit self, now: Minute) {
+  claim @messages.size == old @messages.size
+  claim every id, was in old @messages {
+    if was.is_waiting() and now >= was.update.created_at + was.update.stage.lifetime {
+      @messages[id] == Message { ..was, status: :expired }
+    } else {
+      @messages[id] == was
+    }
+  }
+
   for id in @first_waiting..@messages.size {
     edit message = @messages[id]
     if message.is_waiting() and now >= message.update.expires_at() { message.status = :expired }
@@ -97,7 +119,9 @@ pub fn Outbox.send(edit self, id: Size, channel: Channel, now: Minute) -> Send? 
   require id < @messages.size
   spec was = old @messages[id]
   spec today = old @budget.days[day_of(now)]
-  spec may_text = was.texted_at is none and today.spent + text_price <= today.limit
+  spec may_text = was.texted_at is none
+    and now + 1 < was.update.expires_at()
+    and today.spent + text_price <= today.limit
   claim (result is not none)
     == (was.is_waiting() and now < was.update.expires_at() and (channel == :push or may_text))
   claim if result is some(send) {
@@ -106,12 +130,23 @@ pub fn Outbox.send(edit self, id: Size, channel: Channel, now: Minute) -> Send? 
     identical(self, old self)
   }
 
+  claim @messages.size == old @messages.size
+  claim every other, message in old @messages { other == id or @messages[other] == message }
+  claim if result is not none {
+    @messages[id]
+      == if channel == :text {
+        Message { ..was, texted_at: now }
+      } else {
+        Message { ..was, pushed_at: now }
+      }
+  }
+
   edit message = @messages[id]
   if not message.is_waiting() or now >= message.update.expires_at() { return none }
   match channel {
     :push => message.pushed_at = now
     :text => {
-      if message.texted_at is not none or not @budget.pay_for_text(day_of(now)) { return none }
+      if not message.is_textable(now) or not @budget.pay_for_text(day_of(now)) { return none }
       message.texted_at = now
     }
   }
@@ -136,6 +171,7 @@ pub fn Outbox.confirm(edit self, receipt: Receipt, now: Minute) {
 }
 
 pub fn Outbox.set_daily_limit(edit self, limit: Size, now: Minute) {
+  claim @messages == old @messages
   claim every day, was in old @budget.days {
     @budget.days[day].limit == if day < now / 1440 { was.limit } else { max(limit, was.spent) }
   }
@@ -144,6 +180,10 @@ pub fn Outbox.set_daily_limit(edit self, limit: Size, now: Minute) {
 }
 
 pub fn Outbox.waiting_for(self, phone: Size) -> List<Size> {
+  claim every id in 0..@messages.size {
+    result.has(id) == (@messages[id].status == :waiting and @messages[id].update.phone == phone)
+  }
+
   var ids = List<Size>()
   for id in @first_waiting..@messages.size {
     if @messages[id].is_waiting() and @messages[id].update.phone == phone { ids.push(id) }

@@ -30,6 +30,14 @@ test "an expired message is refused, and costs nothing, even before it has been 
   expect outbox.messages[0].outcome() == :expired
 }
 
+test "a text is refused, and costs nothing, if it would land as its update expires" {
+  var outbox = Outbox(60)
+  for order in 0..2 { outbox.add(news(:arriving, order: order)) }
+  expect outbox.send(0, :text, 623) is not none
+  expect outbox.send(1, :text, 624) is none
+  expect outbox.budget.days[0].spent == 6
+}
+
 test "a message is texted once, and midnight brings a new allowance" {
   var outbox = Outbox(12)
   for order in 0..3 { outbox.add(news(:packed, at: 1430, order: order)) }

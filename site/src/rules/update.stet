@@ -16,10 +16,16 @@ pub fn Stage.is_urgent(self) -> Bool { @worth > 1 }
 // A push is free, but needs mobile data. A text costs money, and only needs a signal.
 pub type Channel = push | text
 
+// A text takes just this long to land, and a push or a receipt at least this long.
+pub const transit_minutes = 1
+
 pub data Update { order: Size, phone: Size, stage: Stage, created_at: Minute }
 
 // This is the first minute in which the update counts as expired.
 pub fn Update.expires_at(self) -> Int { @created_at + @stage.lifetime }
+
+// Whether a text that's sent now would land before the update expires.
+pub fn Update.has_time_for_text(self, now: Minute) -> Bool { now + transit_minutes < @expires_at() }
 
 pub fn Update.is_older_than(self, other: Update) -> Bool {
   @order == other.order and Int(@stage) < Int(other.stage)

@@ -63,8 +63,10 @@ fn expect_honest(run: Run) {
     expect receipt.shown.shown_at < heard_at
   }
 
-  // A real inbox can't hide a text, so none may land after newer news is on the screen.
+  // A real inbox can't hide a text, so none may land once it has expired, or after newer news is on
+  // the screen.
   for text in run.outbox.sends.filter(send => send.channel == :text) {
+    expect text.at + 1 < text.update.expires_at()
     screen = run.network.handsets[text.update.phone].screen
     expect not screen.any(it => text.update.is_older_than(it.update) and it.shown_at <= text.at + 1)
   }
@@ -104,4 +106,12 @@ test "on the page's starting budget, the console beats each simpler strategy" {
     expect Tally(ours).useful() > Tally(rival.outbox.messages).useful()
     expect urgent_tally(ours).useful() > urgent_tally(rival.outbox.messages).useful()
   }
+}
+
+// In week 1, the console used to text order 1584 on Sunday at 12:15, a minute before it expired.
+test "every strategy is honest for a whole week" {
+  set_time_limit(120s)
+  var week = Week(lagos, 600)
+  week.run_until(last_minute)
+  for run in week.runs { expect_honest(run) }
 }

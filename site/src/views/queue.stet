@@ -47,7 +47,7 @@ view Entry(id: Size, message: Message) {
     <button
       class="small"
       aria-label="Text {naira(text_price)}: order {@update.order}"
-      disabled={message.texted_at is not none or @facts.texts_left == 0}
+      disabled={not message.is_textable(session.now) or @facts.texts_left == 0}
       on.click={session.text_by_hand(id)}
     >
       if message.texted_at is none { "Text {naira(text_price)}" } else { "Texted" }

@@ -43,3 +43,14 @@ test "the lead can't text by hand once the budget has gone" {
   tab.type("Daily text budget", "60")
   expect tab.is_disabled(text_button)
 }
+
+test "the lead can't text by hand in an update's last minute, and is told why" {
+  tab = paused_tab()
+  tab.click(css("#phone-40"))
+  tab.click("+1 hour")
+  for _ in 0..46 { tab.press("m") }
+  expect tab.has_text(css(".queue"), "2 min left") and not tab.is_disabled("Text ₦6: order 1095")
+  tab.press("m")
+  expect tab.has_text(css(".queue"), "Too late for a text. It would land as the update expires.")
+  expect tab.is_disabled("Text ₦6: order 1095")
+}

@@ -10,6 +10,7 @@ pub table headline(decision: Decision) -> Str {
   :save_budget   => "Saving the money."
   :out_of_budget => "No money for a text."
   :unreachable   => "Holding back a text."
+  :too_late      => "Too late for a text."
 }
 
 pub fn reason(decision: Decision, facts: Facts) -> Text {
@@ -24,6 +25,7 @@ pub fn reason(decision: Decision, facts: Facts) -> Text {
     :unreachable if facts.is_network_quiet =>
       "A recent one got no receipt, so the network may be down."
     :unreachable => "A recent one got no receipt, so the phone may be off."
+    :too_late => "It would land as the update expires."
   }
 }
 
