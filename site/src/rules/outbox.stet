@@ -54,6 +54,12 @@ pub type Outbox {
       if message.status is :confirmed(_, _) { (old @messages).get(id)?.status == message.status }
     }
   }
+  // No message is ever lost, none goes back to waiting, and a confirmed one never changes again.
+  claim every method {
+    every id, was in old @messages {
+      @messages.get(id) is some(message) and may_become(was, message)
+    }
+  }
   // No send is ever struck from the record that the claims above rely on.
   claim every method {
     every i, send in old @sends { @sends.get(i) == send }
@@ -63,6 +69,16 @@ pub type Outbox {
   // Each minute's work starts at `first_waiting`, and misses nothing by that.
   claim @first_waiting <= @messages.size
   claim every id in 0..@first_waiting { not @messages[id].is_waiting() }
+
+spec fn may_become(was: Message, message: Message) -> Bool {
+  match was.status {
+    :waiting =>
+      message.update == was.update and (was.texted_at is none or message.texted_at == was.texted_at)
+    :replaced | :expired if message.status is :confirmed(_, _) => message
+      == Message { ..was, status: message.status }
+    :replaced | :expired | :confirmed(_, _) => message == was
+  }
+}
 
 pub fn Outbox.new(daily_limit: Size) -> Outbox {
   claim result.messages.is_empty() and every day in result.budget.days { day.limit == daily_limit }
@@ -158,6 +174,13 @@ pub fn Outbox.send(edit self, id: Size, channel: Channel, now: Minute) -> Send? 
 
 // A receipt may be slow, so it also confirms a message that was replaced or expired meanwhile.
 pub fn Outbox.confirm(edit self, receipt: Receipt, now: Minute) {
+  claim @messages.size == old @messages.size
+  claim every id, was in old @messages {
+    @messages[id] == was
+      or (was.update == receipt.shown.update
+        and @messages[id] == Message { ..was, status: :confirmed(receipt, now) })
+  }
+
   claim if any message in old @messages { message.update == receipt.shown.update } {
     any message in @messages {
       message.update == receipt.shown.update and message.status is :confirmed(_, _)

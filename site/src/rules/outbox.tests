@@ -68,3 +68,21 @@ test "a slow receipt is judged by when the update was shown" {
   outbox.confirm(receipt_for(news(:accepted), :push, shown_at), 900)
   expect outbox.messages[0].outcome() == if shown_at == 619 { :by_push } else { :late }
 }
+
+test "a confirmed message is left alone by a second receipt, newer news and its expiry" {
+  var outbox = Outbox(60)
+  outbox.add(news(:accepted))
+  _ = outbox.send(0, :text, 600)
+  _ = outbox.send(0, :push, 600)
+  receipt = receipt_for(news(:accepted), :text, 601)
+  outbox.confirm(receipt, 602)
+  outbox.confirm(receipt_for(news(:accepted), :push, 603), 604)
+  outbox.add(news(:packed, at: 620))
+  outbox.expire(900)
+  expect outbox.messages[0] == Message {
+    update: news(:accepted),
+    status: :confirmed(receipt, 602),
+    pushed_at: 600,
+    texted_at: 600,
+  }
+}
