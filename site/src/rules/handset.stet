@@ -5,7 +5,7 @@ import ./update { Channel, Update }
 
 pub data Notification { update: Update, channel: Channel, shown_at: Minute }
 
-// No other file can make a Receipt, so having one means that a phone displayed the update.
+// No other file can make a Receipt, so having one means that some Handset displayed the update.
 pub type Receipt { pub readonly shown: Notification }
 
 // `screen` has all that the phone has ever displayed, in the order that it did so.

@@ -2,7 +2,7 @@
 // the outbox refuses those that would break a rule.
 import ./budget { Budget, text_price }
 import ./clock { Minute, day_of, days_in_week }
-import ./handset { Receipt }
+import ./handset { Notification, Receipt }
 import ./message { Message }
 import ./update { Channel, Update }
 
@@ -19,6 +19,10 @@ pub type Outbox {
   pub readonly budget: Budget,
   pub readonly first_waiting: Size,
 }
+  // Nothing was sent but a queued message.
+  claim every send in @sends {
+    any message in @messages { message.update == send.update }
+  }
   // Nothing was sent once it had expired.
   claim every send in @sends {
     send.at < send.update.created_at + send.update.stage.lifetime
@@ -44,9 +48,14 @@ pub type Outbox {
   claim every method except [set_daily_limit] {
     every day, was in old @budget.days { @budget.days[day].limit == was.limit }
   }
-  // A confirmed message holds the receipt for that very update.
+  // A confirmed message holds the receipt for that very update. It was sent on the receipt's
+  // channel, then shown, and then heard of.
   claim every message in @messages {
-    if message.status is :confirmed(receipt, _) { receipt.shown.update == message.update }
+    if message.status is :confirmed(receipt, heard_at) {
+      receipt.shown.update == message.update
+        and follows_a_send(receipt.shown, @sends)
+        and receipt.shown.shown_at < heard_at
+    }
   }
   // Nothing but a receipt coming back makes a message confirmed.
   claim every method except [confirm] {
@@ -69,6 +78,12 @@ pub type Outbox {
   // Each minute's work starts at `first_waiting`, and misses nothing by that.
   claim @first_waiting <= @messages.size
   claim every id in 0..@first_waiting { not @messages[id].is_waiting() }
+
+pub spec fn follows_a_send(shown: Notification, sends: [Send]) -> Bool {
+  any send in sends {
+    send.update == shown.update and send.channel == shown.channel and send.at < shown.shown_at
+  }
+}
 
 spec fn may_become(was: Message, message: Message) -> Bool {
   match was.status {
@@ -172,25 +187,34 @@ pub fn Outbox.send(edit self, id: Size, channel: Channel, now: Minute) -> Send? 
   send
 }
 
-// A receipt may be slow, so it also confirms a message that was replaced or expired meanwhile.
+// A receipt may be slow, so it also confirms a message that was replaced or expired meanwhile. One
+// that no send on record could have earned is ignored.
 pub fn Outbox.confirm(edit self, receipt: Receipt, now: Minute) {
+  spec is_earned = follows_a_send(receipt.shown, old @sends) and receipt.shown.shown_at < now
   claim @messages.size == old @messages.size
   claim every id, was in old @messages {
     @messages[id] == was
-      or (was.update == receipt.shown.update
+      or (is_earned
+        and was.update == receipt.shown.update
         and @messages[id] == Message { ..was, status: :confirmed(receipt, now) })
   }
 
-  claim if any message in old @messages { message.update == receipt.shown.update } {
+  claim if is_earned {
     any message in @messages {
       message.update == receipt.shown.update and message.status is :confirmed(_, _)
     }
   }
 
-  id = @messages.find_last_where(message => message.update == receipt.shown.update) else return
+  shown = receipt.shown
+  if shown.shown_at >= now or @sends.last_where(send => send.could_cause(shown)) is none { return }
+  id = @messages.find_last_where(message => message.update == shown.update) else return
   if @messages[id].status is not :confirmed(_, _) {
     @messages[id].status = :confirmed(receipt, now)
   }
+}
+
+fn Send.could_cause(self, shown: Notification) -> Bool {
+  @update == shown.update and @channel == shown.channel and @at < shown.shown_at
 }
 
 pub fn Outbox.set_daily_limit(edit self, limit: Size, now: Minute) {

@@ -64,6 +64,7 @@ test "a slow receipt is judged by when the update was shown" {
   shown_at = each(619, 620)
   var outbox = Outbox(60)
   outbox.add(news(:accepted))
+  _ = outbox.send(0, :push, 600)
   outbox.add(news(:packed, at: 620))
   outbox.confirm(receipt_for(news(:accepted), :push, shown_at), 900)
   expect outbox.messages[0].outcome() == if shown_at == 619 { :by_push } else { :late }
@@ -85,4 +86,19 @@ test "a confirmed message is left alone by a second receipt, newer news and its 
     pushed_at: 600,
     texted_at: 600,
   }
+}
+
+test "a receipt confirms nothing unless a send on record could have earned it" {
+  (channel, shown_at, heard_at) = each(
+    (Channel.text, 10, 610),   // It was shown before it existed, and was never texted.
+    (Channel.text, 606, 610),  // It was never texted.
+    (Channel.push, 605, 610),  // It was shown as it left.
+    (Channel.push, 610, 610),  // It was heard of as it was shown.
+  )
+  var outbox = Outbox(60)
+  for order in 0..2 { outbox.add(news(:packed, order: order)) }
+  _ = outbox.send(0, :push, 605)
+  _ = outbox.send(1, :text, 605)
+  outbox.confirm(receipt_for(news(:packed, order: 0), channel, shown_at), heard_at)
+  expect outbox.messages.all(it => it.is_waiting())
 }
