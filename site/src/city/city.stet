@@ -1,7 +1,7 @@
 // A made-up week in Lagos. All of it follows from the seed, so every strategy faces the same week.
 import random { Rng }
 import ../rules/clock { day_length, days_in_week, hour }
-import ../rules/update { Stage, Update }
+import ../rules/update { Stage, Update, are_in_order, may_precede }
 import ./routine { Diary, Routine }
 
 pub const opening_time = 7 * hour
@@ -51,10 +51,17 @@ pub data Customer {
 pub data City { seed: Int, customers: List<Customer>, updates: List<Update>, loss_rate: F64 = 0.04 }
 
 pub fn City.new(seed: Int) -> City {
+  claim are_in_order(result.updates)
+
   var rng = random.new(seed)
   customers = List.filled_by(names.size, phone => new_customer(phone, edit rng))
   var updates = List<Update>()
   for index, (placed_at, phone) in placings(edit rng) {
+    invariant every update in updates { update.order < first_order_number + index }
+    invariant every later in 0..updates.size {
+      every earlier in 0..later { may_precede(updates[earlier], updates[later]) }
+    }
+
     updates.append(updates_of(first_order_number + index, phone, placed_at, edit rng))
   }
 
@@ -89,6 +96,8 @@ fn placings(edit rng: Rng) -> List<(Int, Size)> {
 }
 
 fn updates_of(order: Size, phone: Size, placed_at: Int, edit rng: Rng) -> List<Update> {
+  claim are_in_order(result) and every update in result { update.order == order }
+
   var updates = List<Update>(), created_at = placed_at
   for stage in Stage.all {
     (least, most) = minutes_to_reach(stage)

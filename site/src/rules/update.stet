@@ -30,3 +30,18 @@ pub fn Update.has_time_for_text(self, now: Minute) -> Bool { now + transit_minut
 pub fn Update.is_older_than(self, other: Update) -> Bool {
   @order == other.order and Int(@stage) < Int(other.stage)
 }
+
+// The updates are in order of time, and each order's stages come one after another.
+pub spec fn are_in_order(updates: [Update]) -> Bool {
+  every later in 0..updates.size {
+    every earlier in 0..later {
+      updates[earlier].created_at <= updates[later].created_at
+        and may_precede(updates[earlier], updates[later])
+    }
+  }
+}
+
+pub spec fn may_precede(earlier: Update, later: Update) -> Bool {
+  earlier.order != later.order
+    or (Int(earlier.stage) < Int(later.stage) and earlier.created_at < later.created_at)
+}
