@@ -13,12 +13,18 @@ pub type Send {
   pub readonly at: Minute,
 }
 
+// `clock` is the latest time that the outbox has been given. Each caller has to prove that it never
+// turns that back, so nothing can be backdated to get past a rule.
 pub type Outbox {
   pub readonly messages: List<Message>,
   pub readonly sends: List<Send>,
   pub readonly budget: Budget,
   pub readonly first_waiting: Size,
+  pub readonly clock: ProofOnly<Minute> = proof_only(0),
 }
+  // Nothing on record is dated in the future, and nothing was sent before it came in.
+  claim every message in @messages { has_happened(message, @clock) }
+  claim every send in @sends { send.update.created_at <= send.at <= @clock }
   // Nothing was sent but a queued message.
   claim every send in @sends {
     any message in @messages { message.update == send.update }
@@ -85,6 +91,15 @@ pub spec fn follows_a_send(shown: Notification, sends: [Send]) -> Bool {
   }
 }
 
+spec fn has_happened(message: Message, now: Minute) -> Bool {
+  message.update.created_at <= now and match message.status {
+    :waiting => true
+    :replaced => message.replaced_at is some(at) and at <= now
+    :expired => message.update.expires_at() <= now
+    :confirmed(_, heard_at) => heard_at <= now
+  }
+}
+
 spec fn may_become(was: Message, message: Message) -> Bool {
   match was.status {
     :waiting =>
@@ -103,6 +118,8 @@ pub fn Outbox.new(daily_limit: Size) -> Outbox {
 
 // Queues an update, in place of any older one for its order that's still waiting.
 pub fn Outbox.add(edit self, update: Update) {
+  proved require update.created_at >= @clock
+  claim @clock == update.created_at
   claim @messages.size == old @messages.size + 1 and @messages.last() == Message { update }
   claim every id, was in old @messages {
     if was.is_waiting()
@@ -114,6 +131,7 @@ pub fn Outbox.add(edit self, update: Update) {
     }
   }
 
+  @clock = proof_only(update.created_at)
   for id in @first_waiting..@messages.size {
     edit message = @messages[id]
     if message.is_waiting() and message.update.is_older_than(update) {
@@ -126,6 +144,8 @@ pub fn Outbox.add(edit self, update: Update) {
 }
 
 pub fn Outbox.expire(edit self, now: Minute) {
+  proved require now >= @clock
+  claim @clock == now
   claim @messages.size == old @messages.size
   claim every id, was in old @messages {
     if was.is_waiting() and now >= was.update.created_at + was.update.stage.lifetime {
@@ -135,6 +155,7 @@ pub fn Outbox.expire(edit self, now: Minute) {
     }
   }
 
+  @clock = proof_only(now)
   for id in @first_waiting..@messages.size {
     edit message = @messages[id]
     if message.is_waiting() and now >= message.update.expires_at() { message.status = :expired }
@@ -148,6 +169,7 @@ pub fn Outbox.expire(edit self, now: Minute) {
 // Returns what to put on the network, or none if it's refused. No message is paid for twice.
 pub fn Outbox.send(edit self, id: Size, channel: Channel, now: Minute) -> Send? {
   require id < @messages.size
+  proved require now >= @clock
   spec was = old @messages[id]
   spec today = old @budget.days[day_of(now)]
   spec may_text = was.texted_at is none
@@ -184,12 +206,14 @@ pub fn Outbox.send(edit self, id: Size, channel: Channel, now: Minute) -> Send? 
 
   send = Send { update: message.update, channel, at: now }
   @sends.push(send)
+  @clock = proof_only(now)
   send
 }
 
 // A receipt may be slow, so it also confirms a message that was replaced or expired meanwhile. One
 // that no send on record could have earned is ignored.
 pub fn Outbox.confirm(edit self, receipt: Receipt, now: Minute) {
+  proved require now >= @clock
   spec is_earned = follows_a_send(receipt.shown, old @sends) and receipt.shown.shown_at < now
   claim @messages.size == old @messages.size
   claim every id, was in old @messages {
@@ -205,6 +229,7 @@ pub fn Outbox.confirm(edit self, receipt: Receipt, now: Minute) {
     }
   }
 
+  @clock = proof_only(now)
   shown = receipt.shown
   if shown.shown_at >= now or @sends.last_where(send => send.could_cause(shown)) is none { return }
   id = @messages.find_last_where(message => message.update == shown.update) else return
@@ -218,11 +243,13 @@ fn Send.could_cause(self, shown: Notification) -> Bool {
 }
 
 pub fn Outbox.set_daily_limit(edit self, limit: Size, now: Minute) {
+  proved require now >= @clock
   claim @messages == old @messages
   claim every day, was in old @budget.days {
     @budget.days[day].limit == if day < now / 1440 { was.limit } else { max(limit, was.spent) }
   }
 
+  @clock = proof_only(now)
   @budget.set_limit(limit, day_of(now))
 }
 

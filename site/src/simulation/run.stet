@@ -10,7 +10,11 @@ import ../rules/clock { Minute }
 import ../rules/outbox { Outbox }
 import ../rules/update { Channel, Update }
 
-pub data Run { key strategy: Strategy, outbox: Outbox, network: Network }
+pub type Run {
+  pub readonly key strategy: Strategy,
+  pub readonly outbox: Outbox,
+  pub readonly network: Network,
+}
 
 pub fn Run.new(strategy: Strategy, city: City, daily_limit: Size) -> Run {
   Run {
@@ -22,12 +26,22 @@ pub fn Run.new(strategy: Strategy, city: City, daily_limit: Size) -> Run {
 
 // Brings the outbox up to this minute, before anything is decided.
 pub fn Run.catch_up(edit self, fresh: [Update], links: [Link], now: Minute) {
+  proved require now > @outbox.clock and every update in fresh { update.created_at == now }
+  claim @outbox.clock == now
+
   for receipt in @network.advance(links, now) { @outbox.confirm(receipt, now) }
   @outbox.expire(now)
-  for update in fresh { @outbox.add(update) }
+  for update in fresh {
+    invariant @outbox.clock == now
+
+    @outbox.add(update)
+  }
 }
 
 pub fn Run.dispatch(edit self, watch: Watch, demand: Demand, links: [Link], now: Minute) {
+  proved require now == @outbox.clock
+  claim @outbox.clock == now
+
   briefing = Briefing(@outbox, demand, now)
   for id in @outbox.first_waiting..@outbox.messages.size {
     message = @outbox.messages[id]
@@ -38,6 +52,15 @@ pub fn Run.dispatch(edit self, watch: Watch, demand: Demand, links: [Link], now:
 }
 
 pub fn Run.send(edit self, id: Size, channel: Channel, links: [Link], now: Minute) {
+  proved require now == @outbox.clock
+  claim @outbox.clock == now
+
   send = @outbox.send(id, channel, now) else return
   @network.carry(send, links[send.update.phone])
+}
+
+pub fn Run.set_daily_limit(edit self, limit: Size, now: Minute) {
+  proved require now == @outbox.clock
+
+  @outbox.set_daily_limit(limit, now)
 }

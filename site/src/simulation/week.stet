@@ -5,6 +5,7 @@ import ../console/demand { Demand }
 import ../console/strategy { Strategy }
 import ../console/watch { Watch }
 import ../rules/clock { Minute, day_length, last_minute }
+import ../rules/update { are_in_order }
 import ./run { Run }
 
 pub type Week {
@@ -15,8 +16,14 @@ pub type Week {
   pub readonly demand: Demand = Demand(),
   pub readonly runs: List<Run>,
 }
+  claim are_in_order(@city.updates)
+  // Every rule is judged by the time on the page's clock, and that never goes back.
+  claim every run in @runs { run.outbox.clock == @now }
+  claim every method { @now >= old @now }
 
 pub fn Week.new(take city: City, daily_limit: Size) -> Week {
+  proved require are_in_order(city.updates)
+
   Week {
     watch: Watch(city.customers.map(customer => customer.carrier)),
     runs: Strategy.all.map(strategy => Run(strategy, city, daily_limit)),
@@ -34,9 +41,10 @@ pub fn Week.run_until(edit self, minute: Int) {
 }
 
 fn Week.step(edit self) {
-  @now += 1
-  now = @now
-  links = @links()
+  claim @now == old @now + 1
+
+  now = @now + 1
+  links = @links_at(now)
   updates = @city.updates
   fresh = updates[
     updates.partition_point(it => it.created_at < now)..updates.partition_point(
@@ -51,11 +59,13 @@ fn Week.step(edit self) {
     run.catch_up(fresh, links, now)
     run.dispatch(@watch, @demand, links, now)
   }
+
+  @now = now
 }
 
-pub fn Week.links(self) -> List<Link> {
-  faults = Carrier.all.map(carrier => faults_on(carrier, @outages, @now))
-  @city.customers.map(it => Link(it.diary.at(@now), faults[Int(it.carrier)]))
+fn Week.links_at(self, minute: Minute) -> List<Link> {
+  faults = Carrier.all.map(carrier => faults_on(carrier, @outages, minute))
+  @city.customers.map(it => Link(it.diary.at(minute), faults[Int(it.carrier)]))
 }
 
 pub fn Week.start_outage(edit self, take carriers: List<Carrier>, fault: Fault, minutes: Size) {
@@ -68,10 +78,10 @@ pub fn Week.end_outage(edit self, index: Size) {
 
 // Every strategy gets the same budget, so that they can still be compared.
 pub fn Week.set_daily_limit(edit self, limit: Size) {
-  for edit run in @runs { run.outbox.set_daily_limit(limit, @now) }
+  for edit run in @runs { run.set_daily_limit(limit, @now) }
 }
 
 pub fn Week.text_by_hand(edit self, id: Size) {
-  links = @links()
+  links = @links_at(@now)
   @runs[Int(Strategy.learned)].send(id, :text, links, @now)
 }
