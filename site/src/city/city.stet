@@ -51,7 +51,7 @@ pub data Customer {
 pub data City { seed: Int, customers: List<Customer>, updates: List<Update>, loss_rate: F64 = 0.04 }
 
 pub fn City.new(seed: Int) -> City {
-  claim are_in_order(result.updates)
+  claim are_in_order(result.updates) and every update in result.updates { update.created_at > 0 }
 
   var rng = random.new(seed)
   customers = List.filled_by(names.size, phone => new_customer(phone, edit rng))
@@ -83,6 +83,8 @@ fn new_customer(phone: Size, edit rng: Rng) -> Customer {
 
 // Returns when each order is placed, and from which phone, earliest first.
 fn placings(edit rng: Rng) -> List<(Int, Size)> {
+  claim every placing in result { placing.0 >= opening_time }
+
   var placed = List<(Int, Size)>()
   for day in 0..days_in_week {
     for phone in 0..names.size {
@@ -96,7 +98,8 @@ fn placings(edit rng: Rng) -> List<(Int, Size)> {
 }
 
 fn updates_of(order: Size, phone: Size, placed_at: Int, edit rng: Rng) -> List<Update> {
-  claim are_in_order(result) and every update in result { update.order == order }
+  claim are_in_order(result)
+    and every update in result { update.order == order and update.created_at >= placed_at }
 
   var updates = List<Update>(), created_at = placed_at
   for stage in Stage.all {

@@ -7,6 +7,7 @@ pub data Notification { update: Update, channel: Channel, shown_at: Minute }
 
 // No other file can make a Receipt, so having one means that some Handset displayed the update.
 pub type Receipt { pub readonly shown: Notification }
+  claim @shown.shown_at < @shown.update.created_at + @shown.update.stage.lifetime
 
 // `screen` has all that the phone has ever displayed, in the order that it did so.
 pub type Handset { pub readonly screen: List<Notification> }

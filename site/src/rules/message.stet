@@ -34,6 +34,14 @@ pub fn Message.is_textable(self, now: Minute) -> Bool {
 // phone shows nothing that has expired, so that needs no test here.
 pub fn Message.outcome(self) -> Outcome {
   claim (result.is_useful or result == :late) == (@status is :confirmed(_, _))
+  claim (result == :waiting) == (@status == :waiting)
+  claim (result == :replaced) == (@status == :replaced)
+  claim (result == :expired) == (@status == :expired)
+  claim if @status is :confirmed(receipt, _) {
+    result.is_useful == (@replaced_at is not some(at) or receipt.shown.shown_at < at)
+      and (result == :by_text) == (result.is_useful and receipt.shown.channel == :text)
+      and (result == :by_push) == (result.is_useful and receipt.shown.channel == :push)
+  }
 
   match @status {
     :waiting => :waiting

@@ -4,7 +4,7 @@ import ./budget { Budget, text_price }
 import ./clock { Minute, day_of, days_in_week }
 import ./handset { Notification, Receipt }
 import ./message { Message }
-import ./update { Channel, Update }
+import ./update { Channel, Update, may_precede }
 
 // No other file can make a Send, and the network carries nothing else to a phone.
 pub type Send {
@@ -75,12 +75,38 @@ pub type Outbox {
       @messages.get(id) is some(message) and may_become(was, message)
     }
   }
+  claim every method except [add] { @updates() == (old self).updates() }
   // No send is ever struck from the record that the claims above rely on.
   claim every method {
     every i, send in old @sends { @sends.get(i) == send }
   }
   // Nothing but `send` sends anything, or spends any money.
   claim every method except [send] { @sends == old @sends }
+  // An order's updates came in one stage after another, so none is here twice.
+  claim every later in 0..@messages.size {
+    every earlier in 0..later {
+      may_precede(@messages[earlier].update, @messages[later].update)
+    }
+  }
+  // Newer news ends a message's chances, and `replaced_at` is never anything but such a time.
+  claim every older in @messages {
+    every newer in @messages {
+      if older.update.is_older_than(newer.update) { had_ended(older, newer.update.created_at) }
+    }
+  }
+  claim every older in @messages {
+    if older.replaced_at is some(at) {
+      any newer in @messages {
+        older.update.is_older_than(newer.update) and newer.update.created_at == at
+      }
+    }
+  }
+  // Nothing was sent once its order had moved on.
+  claim every send in @sends {
+    every newer in @messages {
+      if send.update.is_older_than(newer.update) { send.at < newer.update.created_at }
+    }
+  }
   // Each minute's work starts at `first_waiting`, and misses nothing by that.
   claim @first_waiting <= @messages.size
   claim every id in 0..@first_waiting { not @messages[id].is_waiting() }
@@ -100,6 +126,13 @@ spec fn has_happened(message: Message, now: Minute) -> Bool {
   }
 }
 
+spec fn had_ended(message: Message, by: Minute) -> Bool {
+  message.status != :waiting
+    and (message.replaced_at is some(at) and at <= by
+      or message.update.expires_at() <= by
+      or message.status is :confirmed(receipt, _) and receipt.shown.shown_at < by)
+}
+
 spec fn may_become(was: Message, message: Message) -> Bool {
   match was.status {
     :waiting =>
@@ -110,6 +143,8 @@ spec fn may_become(was: Message, message: Message) -> Bool {
   }
 }
 
+pub spec fn Outbox.updates(self) -> [Update] { @messages.map(message => message.update) }
+
 pub fn Outbox.new(daily_limit: Size) -> Outbox {
   claim result.messages.is_empty() and every day in result.budget.days { day.limit == daily_limit }
 
@@ -119,7 +154,11 @@ pub fn Outbox.new(daily_limit: Size) -> Outbox {
 // Queues an update, in place of any older one for its order that's still waiting.
 pub fn Outbox.add(edit self, update: Update) {
   proved require update.created_at >= @clock
-  claim @clock == update.created_at
+  proved require every message in @messages { may_precede(message.update, update) }
+
+  // A minute's news comes in before anything is sent in that minute.
+  proved require every send in @sends { send.at < update.created_at }
+  claim @clock == update.created_at and @updates() == (old self).updates() + [update]
   claim @messages.size == old @messages.size + 1 and @messages.last() == Message { update }
   claim every id, was in old @messages {
     if was.is_waiting()

@@ -8,7 +8,7 @@ import ../console/strategy { Strategy }
 import ../console/watch { Watch }
 import ../rules/clock { Minute }
 import ../rules/outbox { Outbox }
-import ../rules/update { Channel, Update }
+import ../rules/update { Channel, Update, are_in_order }
 
 pub type Run {
   pub readonly key strategy: Strategy,
@@ -27,12 +27,14 @@ pub fn Run.new(strategy: Strategy, city: City, daily_limit: Size) -> Run {
 // Brings the outbox up to this minute, before anything is decided.
 pub fn Run.catch_up(edit self, fresh: [Update], links: [Link], now: Minute) {
   proved require now > @outbox.clock and every update in fresh { update.created_at == now }
-  claim @outbox.clock == now
+  proved require are_in_order(@outbox.updates() + fresh)
+  claim @outbox.clock == now and @outbox.updates() == (old @outbox).updates() + fresh
 
   for receipt in @network.advance(links, now) { @outbox.confirm(receipt, now) }
   @outbox.expire(now)
-  for update in fresh {
-    invariant @outbox.clock == now
+  for added, update in fresh {
+    invariant @outbox.clock == now and @outbox.sends == old @outbox.sends
+    invariant @outbox.updates() == (old @outbox).updates() + fresh[..added]
 
     @outbox.add(update)
   }
@@ -40,7 +42,7 @@ pub fn Run.catch_up(edit self, fresh: [Update], links: [Link], now: Minute) {
 
 pub fn Run.dispatch(edit self, watch: Watch, demand: Demand, links: [Link], now: Minute) {
   proved require now == @outbox.clock
-  claim @outbox.clock == now
+  claim @outbox.clock == now and @outbox.updates() == (old @outbox).updates()
 
   briefing = Briefing(@outbox, demand, now)
   for id in @outbox.first_waiting..@outbox.messages.size {
@@ -53,7 +55,7 @@ pub fn Run.dispatch(edit self, watch: Watch, demand: Demand, links: [Link], now:
 
 pub fn Run.send(edit self, id: Size, channel: Channel, links: [Link], now: Minute) {
   proved require now == @outbox.clock
-  claim @outbox.clock == now
+  claim @outbox.clock == now and @outbox.updates() == (old @outbox).updates()
 
   send = @outbox.send(id, channel, now) else return
   @network.carry(send, links[send.update.phone])

@@ -5,7 +5,8 @@ import ../console/demand { Demand }
 import ../console/strategy { Strategy }
 import ../console/watch { Watch }
 import ../rules/clock { Minute, day_length, last_minute }
-import ../rules/update { are_in_order }
+import ../rules/message { Message }
+import ../rules/update { Update, are_in_order }
 import ./run { Run }
 
 pub type Week {
@@ -19,10 +20,19 @@ pub type Week {
   claim are_in_order(@city.updates)
   // Every rule is judged by the time on the page's clock, and that never goes back.
   claim every run in @runs { run.outbox.clock == @now }
+  // Each strategy has been given all the news so far, and nothing else.
+  claim every run in @runs {
+    run.outbox.updates() == @city.updates[..count_until(@city.updates, @now)]
+  }
   claim every method { @now >= old @now }
+
+spec fn count_until(updates: [Update], minute: Int) -> Int {
+  updates.partition_point(it => it.created_at <= minute)
+}
 
 pub fn Week.new(take city: City, daily_limit: Size) -> Week {
   proved require are_in_order(city.updates)
+    and every update in city.updates { update.created_at > 0 }
 
   Week {
     watch: Watch(city.customers.map(customer => customer.carrier)),
@@ -55,6 +65,7 @@ fn Week.step(edit self) {
   @watch.observe(links.map(link => link.has_data), now)
   if now % day_length == 0 { @demand = Demand() }
   for update in fresh { @demand.note(update.stage) }
+  prove updates[..count_until(updates, @now)] + fresh == updates[..count_until(updates, now)]
   for edit run in @runs {
     run.catch_up(fresh, links, now)
     run.dispatch(@watch, @demand, links, now)
@@ -84,4 +95,20 @@ pub fn Week.set_daily_limit(edit self, limit: Size) {
 pub fn Week.text_by_hand(edit self, id: Size) {
   links = @links_at(@now)
   @runs[Int(Strategy.learned)].send(id, :text, links, @now)
+}
+
+// The page's main figure is honest. A message counts as useful just when a receipt says that it was
+// shown before it expired, and before its order moved on.
+pub proof fn useful_means_in_time(week: Week, run: Run, message: Message) {
+  require week.runs.has(run) and run.outbox.messages.has(message)
+
+  spec update = message.update
+  claim message.outcome().is_useful
+    == (message.status is :confirmed(receipt, _)
+      and receipt.shown.shown_at < update.created_at + update.stage.lifetime
+      and every other in week.city.updates {
+        if other.order == update.order and other.created_at > update.created_at {
+          receipt.shown.shown_at < other.created_at
+        }
+      })
 }
