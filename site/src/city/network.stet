@@ -1,24 +1,57 @@
 // Carries messages out to the phones and receipts back, and loses or delays some of each.
 import random
 import ../rules/clock { Minute }
-import ../rules/handset { Handset, Receipt }
-import ../rules/outbox { Send }
+import ../rules/handset { Handset, Notification, Receipt }
+import ../rules/outbox { Send, follows_a_send, texts_land_fresh }
 import ../rules/update { Channel, Update, transit_minutes }
 import ./outage { Link }
 
-type Cargo = message(Update) | receipt(Receipt)
+type Cargo = message(Send) | receipt(Receipt)
 
 data Packet { cargo: Cargo, phone: Size, channel: Channel, due_at: Int }
 
 // A message that reached its phone too late, and that the phone kept off its screen.
-pub data Drop { update: Update, at: Minute }
+pub data Drop { update: Update, channel: Channel, at: Minute }
 
+// `carried` is every send that the network has been given, and `clock` is when it last advanced.
 pub type Network {
   pub readonly handsets: List<Handset>,
   pub readonly drops: List<Drop> = [],
+  pub readonly carried: ProofOnly<List<Send>> = proof_only([]),
+  pub readonly clock: ProofOnly<Minute> = proof_only(0),
   packets: List<Packet> = [],
   rng: random.Rng,
   loss_rate: F64,
+}
+  // A phone shows only what was sent to it.
+  claim every phone, handset in @handsets {
+    every shown in handset.screen {
+      shown.update.phone == phone and follows_a_send(shown, @carried) and shown.shown_at <= @clock
+    }
+  }
+  // Nothing is ever wiped from a screen, so a phone can't forget that it has shown newer news.
+  claim every method {
+    @handsets.size == old @handsets.size and every phone, was in old @handsets {
+      every i, shown in was.screen { @handsets[phone].screen.get(i) == shown }
+    }
+  }
+  // A phone's own inbox can't hide a text, and no text ever needs hiding.
+  claim every drop in @drops { drop.channel == :push }
+  claim every packet in @packets { is_genuine(packet, @carried, @handsets) }
+
+// The update is on the screen of the phone that it's for.
+pub spec fn is_displayed(shown: Notification, handsets: [Handset]) -> Bool {
+  handsets.get(shown.update.phone) is some(handset) and handset.screen.has(shown)
+}
+
+spec fn is_genuine(packet: Packet, carried: [Send], handsets: [Handset]) -> Bool {
+  match packet.cargo {
+    :message(send) => carried.has(send)
+      and packet.channel == send.channel
+      and packet.due_at > send.at
+      and (send.channel == :push or packet.due_at == send.at + 1)
+    :receipt(receipt) => is_displayed(receipt.shown, handsets)
+  }
 }
 
 pub fn Network.new(phones: Size, seed: Int, loss_rate: F64) -> Network {
@@ -26,18 +59,26 @@ pub fn Network.new(phones: Size, seed: Int, loss_rate: F64) -> Network {
 }
 
 pub fn Network.carry(edit self, send: Send, link: Link) {
-  @launch(:message(send.update), send.update.phone, send.channel, link, send.at)
+  claim @carried == old @carried + [send]
+
+  @carried = proof_only(@carried + [send])
+  @launch(:message(send), send.update.phone, send.channel, link, send.at)
 }
 
 // Lands whatever is due, and returns the receipts that reach the console. A push or a receipt waits
 // for its link to come back. A text doesn't, since a phone's own inbox would show it however late.
 pub fn Network.advance(edit self, links: [Link], now: Minute) -> List<Receipt> {
+  proved require now >= @clock and texts_land_fresh(@carried)
+  claim @clock == now and @carried == old @carried
+  claim every receipt in result { is_displayed(receipt.shown, @handsets) }
+
+  @clock = proof_only(now)
   var receipts = List<Receipt>()
   for packet in replace(edit @packets, []) {
     link = links[packet.phone]
-    if packet.due_at <= now and link.carries(packet.channel) {
+    if packet.is_due(now) and link.carries(packet.channel) {
       match packet.cargo {
-        :message(update) => @hand_over(update, packet.channel, link, now)
+        :message(send) => @hand_over(send, link, now)
         :receipt(receipt) => receipts.push(receipt)
       }
     } else if packet.due_at > now or packet.can_wait() {
@@ -48,17 +89,25 @@ pub fn Network.advance(edit self, links: [Link], now: Minute) -> List<Receipt> {
   receipts
 }
 
+fn Packet.is_due(self, now: Minute) -> Bool { @due_at == now or (@due_at < now and @can_wait()) }
+
 fn Packet.can_wait(self) -> Bool { @channel == :push or @cargo is :receipt(_) }
 
-fn Network.hand_over(edit self, update: Update, channel: Channel, link: Link, now: Minute) {
+fn Network.hand_over(edit self, send: Send, link: Link, now: Minute) {
+  proved require now == @clock and texts_land_fresh(@carried) and @carried.has(send)
+  proved require now > send.at and (send.channel == :push or now == send.at + 1)
+
+  (update, channel) = (send.update, send.channel)
   if @handsets[update.phone].receive(update, channel, now) is some(receipt) {
     @launch(:receipt(receipt), update.phone, channel, link, now)
   } else {
-    @drops.push(Drop { update, at: now })
+    @drops.push(Drop { update, channel, at: now })
   }
 }
 
 fn Network.launch(edit self, cargo: Cargo, phone: Size, channel: Channel, link: Link, now: Minute) {
+  proved require is_genuine(Packet { cargo, phone, channel, due_at: now + 1 }, @carried, @handsets)
+
   if @rng.chance(@loss_rate) { return }
   var packet = Packet { cargo, phone, channel, due_at: now + transit_minutes }
   if link.is_congested and packet.can_wait() { packet.due_at += @rng.between(15, 120) }

@@ -32,6 +32,12 @@ test "a text to a dead phone, or in a blackout, is lost for good" {
   expect network.handsets[0].screen.is_empty()
 }
 
+test "a text lands in a minute or not at all" {
+  var network = network_carrying(:text, online)
+  _ = network.advance([online], 602)
+  expect network.handsets[0].screen.is_empty() and network.drops.is_empty()
+}
+
 test "a push that was stuck until it expired is dropped, with no receipt" {
   var network = network_carrying(:push, online, stage: :arriving)
   _ = network.advance([Link(:data_off, [])], 601)

@@ -33,12 +33,8 @@ pub type Outbox {
   claim every send in @sends {
     send.at < send.update.created_at + send.update.stage.lifetime
   }
-  // A phone's own inbox can't hide a text, so none was sent that would land once it had expired.
-  claim every send in @sends {
-    if send.channel == :text {
-      send.at + 1 < send.update.created_at + send.update.stage.lifetime
-    }
-  }
+  // A phone's own inbox can't hide a text, so none was sent that would be stale when it landed.
+  claim texts_land_fresh(@sends)
   // Each day's bill is just what its texts cost, and is within that day's limit.
   claim every day in 0..days_in_week {
     @sends.count(send => send.channel == :text and send.at / 1440 == day) * text_price
@@ -114,6 +110,19 @@ pub type Outbox {
 pub spec fn follows_a_send(shown: Notification, sends: [Send]) -> Bool {
   any send in sends {
     send.update == shown.update and send.channel == shown.channel and send.at < shown.shown_at
+  }
+}
+
+// Each text lands before it expires, and before any newer news of its order could.
+pub spec fn texts_land_fresh(sends: [Send]) -> Bool {
+  every text in sends {
+    if text.channel == :text {
+      text.at + 1 < text.update.created_at + text.update.stage.lifetime and every other in sends {
+        if other.update.order == text.update.order and other.at <= text.at {
+          other.update == text.update or Int(other.update.stage) < Int(text.update.stage)
+        }
+      }
+    }
   }
 }
 

@@ -1,6 +1,6 @@
 // One strategy's attempt at the week, with its own outbox and its own copy of the phones.
 import ../city/city { City }
-import ../city/network { Network }
+import ../city/network { Network, is_displayed }
 import ../city/outage { Link }
 import ../console/briefing { Briefing }
 import ../console/demand { Demand }
@@ -15,6 +15,12 @@ pub type Run {
   pub readonly outbox: Outbox,
   pub readonly network: Network,
 }
+  // The network has carried just what the outbox sent.
+  claim @network.carried == @outbox.sends and @network.clock == @outbox.clock
+  // Whatever is confirmed is on its own customer's screen, so a spare phone's receipt won't do.
+  claim every message in @outbox.messages {
+    if message.status is :confirmed(receipt, _) { is_displayed(receipt.shown, @network.handsets) }
+  }
 
 pub fn Run.new(strategy: Strategy, city: City, daily_limit: Size) -> Run {
   Run {

@@ -23,9 +23,10 @@ test "a text is on the screen a minute before it counts as confirmed" with test_
 
 test "a drop says why it happened" {
   update = Update { order: 1, phone: 0, stage: :packed, created_at: 600 }
-  expect describe(Drop { update, at: 749 })
+  expect describe(Drop { update, channel: :push, at: 749 })
     == "Mon 12:29: hid “Packed”, which came after newer news."
-  expect describe(Drop { update, at: 750 }) == "Mon 12:30: hid “Packed”, which expired on its way."
+  expect describe(Drop { update, channel: :push, at: 750 })
+    == "Mon 12:30: hid “Packed”, which expired on its way."
 }
 
 test "a phone mentions only what it hid itself" with test_tabs {
