@@ -1,5 +1,7 @@
 import widgets/shortcuts
 import widgets/tooltips
+import ./city/network { Network }
+import ./rules/outbox { Outbox }
 import ./session
 import ./views/commands { commands, perform }
 import ./views/comparison { Comparison }
@@ -11,6 +13,11 @@ import ./views/timeline { Timeline }
 import ./views/top_bar { TopBar }
 import ./views/verdict { Verdict }
 import ./views/wall { Wall }
+
+// No handler or task confirms a message, except with a receipt that the network has brought back.
+claim before Outbox.confirm(_, receipt, _) {
+  any Network.advance returned receipts { receipts.has(receipt) }
+}
 
 view Page() {
   var listener = shortcuts.Listener()

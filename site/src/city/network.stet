@@ -30,11 +30,7 @@ pub type Network {
     }
   }
   // Nothing is ever wiped from a screen, so a phone can't forget that it has shown newer news.
-  claim every method {
-    @handsets.size == old @handsets.size and every phone, was in old @handsets {
-      every i, shown in was.screen { @handsets[phone].screen.get(i) == shown }
-    }
-  }
+  claim every method { only_gained(old @handsets, @handsets) }
   // A phone's own inbox can't hide a text, and no text ever needs hiding.
   claim every drop in @drops { drop.channel == :push }
   claim every packet in @packets { is_genuine(packet, @carried, @handsets) }
@@ -42,6 +38,12 @@ pub type Network {
 // The update is on the screen of the phone that it's for.
 pub spec fn is_displayed(shown: Notification, handsets: [Handset]) -> Bool {
   handsets.get(shown.update.phone) is some(handset) and handset.screen.has(shown)
+}
+
+pub spec fn only_gained(before: [Handset], after: [Handset]) -> Bool {
+  after.size == before.size and every phone, was in before {
+    every i, shown in was.screen { after[phone].screen.get(i) == shown }
+  }
 }
 
 spec fn is_genuine(packet: Packet, carried: [Send], handsets: [Handset]) -> Bool {

@@ -1,6 +1,6 @@
 // One strategy's attempt at the week, with its own outbox and its own copy of the phones.
 import ../city/city { City }
-import ../city/network { Network, is_displayed }
+import ../city/network { Network, is_displayed, only_gained }
 import ../city/outage { Link }
 import ../console/briefing { Briefing }
 import ../console/demand { Demand }
@@ -21,6 +21,24 @@ pub type Run {
   claim every message in @outbox.messages {
     if message.status is :confirmed(receipt, _) { is_displayed(receipt.shown, @network.handsets) }
   }
+  claim every method { follows(old self, self) }
+  claim every method except [set_daily_limit] { has_same_limits(old self, self) }
+
+// No send is struck from the record, no confirmation undone, and nothing wiped from a screen.
+pub spec fn follows(was: Run, run: Run) -> Bool {
+  run.strategy == was.strategy
+    and every i, send in was.outbox.sends { run.outbox.sends.get(i) == send }
+    and every id, message in was.outbox.messages {
+      if message.status is :confirmed(_, _) { run.outbox.messages.get(id) == message }
+    }
+    and only_gained(was.network.handsets, run.network.handsets)
+}
+
+pub spec fn has_same_limits(was: Run, run: Run) -> Bool {
+  every day, allowance in was.outbox.budget.days {
+    run.outbox.budget.days[day].limit == allowance.limit
+  }
+}
 
 pub fn Run.new(strategy: Strategy, city: City, daily_limit: Size) -> Run {
   Run {

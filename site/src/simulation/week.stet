@@ -7,7 +7,7 @@ import ../console/watch { Watch }
 import ../rules/clock { Minute, day_length, last_minute }
 import ../rules/message { Message }
 import ../rules/update { Update, are_in_order }
-import ./run { Run }
+import ./run { Run, follows, has_same_limits }
 
 pub type Week {
   pub readonly city: Frozen<City>,
@@ -25,6 +25,14 @@ pub type Week {
     run.outbox.updates() == @city.updates[..count_until(@city.updates, @now)]
   }
   claim every method { @now >= old @now }
+  claim @runs.size == Strategy.all.size and every i, run in @runs { Int(run.strategy) == i }
+  claim every method {
+    every i, was in old @runs { follows(was, @runs[i]) }
+  }
+  // Only the operations lead moves a limit.
+  claim every method except [set_daily_limit] {
+    every i, was in old @runs { has_same_limits(was, @runs[i]) }
+  }
 
 spec fn count_until(updates: [Update], minute: Int) -> Int {
   updates.partition_point(it => it.created_at <= minute)
@@ -33,6 +41,9 @@ spec fn count_until(updates: [Update], minute: Int) -> Int {
 pub fn Week.new(take city: City, daily_limit: Size) -> Week {
   proved require are_in_order(city.updates)
     and every update in city.updates { update.created_at > 0 }
+  claim every run in result.runs {
+    every day in run.outbox.budget.days { day.limit == daily_limit }
+  }
 
   Week {
     watch: Watch(city.customers.map(customer => customer.carrier)),
@@ -89,6 +100,13 @@ pub fn Week.end_outage(edit self, index: Size) {
 
 // Every strategy gets the same budget, so that they can still be compared.
 pub fn Week.set_daily_limit(edit self, limit: Size) {
+  claim every i, run in old @runs {
+    every day, was in run.outbox.budget.days {
+      @runs[i].outbox.budget.days[day].limit
+        == if day < @now / 1440 { was.limit } else { max(limit, was.spent) }
+    }
+  }
+
   for edit run in @runs { run.set_daily_limit(limit, @now) }
 }
 
