@@ -9,6 +9,11 @@ pub fn Tally.new(messages: [Message]) -> Tally {
     result.of(outcome) == messages.count(it => it.outcome() == outcome)
   }
 
+  claim result.useful() == messages.count(it => it.outcome().is_useful)
+  claim result.confirmed() == messages.count(it => it.status is :confirmed(_, _))
+  claim result.settled() == messages.count(it => it.status != :waiting)
+  claim result.total() == messages.size
+
   Tally { counts: Outcome.all.map(outcome => messages.count(it => it.outcome() == outcome)) }
 }
 
@@ -25,6 +30,10 @@ pub fn Tally.settled(self) -> Int { @confirmed() + @of(:replaced) + @of(:expired
 // A message that's still waiting counts neither way. This rounds down, so that it can't flatter.
 pub fn Tally.percent_useful(self) -> Int? {
   claim (result == 100) == (@useful() > 0 and @of(:late) + @of(:replaced) + @of(:expired) == 0)
+  claim (result is none) == (@settled() == 0)
+  claim if result is some(percent) {
+    percent * @settled() <= 100 * @useful() < (percent + 1) * @settled()
+  }
 
   if @settled() == 0 { none } else { @useful() * 100 / @settled() }
 }
