@@ -32,19 +32,25 @@ test "after a text is lost, the next to that phone is held for half an hour" {
   expect week.console().outbox.sends.map(send => send.at - evening) == [0, 30]
 }
 
-type Meddling = pass_time(u8) | outage(Carrier?, Fault, u8) | limit(u8) | text_everyone
+type Meddling =
+  | pass_time(u8)
+  | outage(Carrier?, Fault, u8)
+  | end_outages
+  | limit(u8)
+  | text_everyone
 
 fn meddle(edit week: Week, meddling: Meddling) {
   match meddling {
     :pass_time(minutes) => week.run_until(week.now + minutes)
     :outage(only, fault, minutes) =>
       week.start_outage(Carrier.all.filter(it => only is none or only == it), fault, minutes)
+    :end_outages => for index in 0..week.outages.size { week.end_outage(index) }
     :limit(naira) => week.set_daily_limit(naira)
     :text_everyone => for id in 0..week.console().outbox.messages.size { week.text_by_hand(id) }
   }
 }
 
-// The proofs cover the outbox and the phone apart. This follows each message from one to the other.
+// Follows each message from the outbox to its phone and back, with none of the claims' helpers.
 fn expect_honest(run: Run) {
   for phone, handset in run.network.handsets {
     for shown in handset.screen {
@@ -93,6 +99,68 @@ test "congestion really does land old pushes after new ones, and the phones drop
   week.start_outage(Carrier.all, :congestion, 1440)
   week.run_until(1440)
   expect week.console().network.drops.count(drop => drop.at < drop.update.expires_at()) > 5
+  expect_honest(week.console())
+}
+
+// The proofs would allow a network that lost every receipt, or a run that ignored them.
+test "if nothing is lost, all that phones show is confirmed in the end, however slowly" {
+  awake = lagos.customers.map(it => Customer { ..it, diary: Diary.steady(:online) })
+  var week = Week(City { ..lagos, customers: awake, loss_rate: 0.0 }, 600)
+  week.start_outage(Carrier.all, :congestion, 900)
+  week.run_until(1440 + 300)
+  for run in week.runs {
+    tally = Tally(run.outbox.messages)
+    expect tally.of(:late) > 0
+    expect tally.confirmed() == run.network.handsets.sum(it => it.screen.size)
+  }
+}
+
+test "a text that's on the screen isn't confirmed while its receipt is held up" {
+  var week = Week(City { ..lagos, loss_rate: 0.0 }, 600)
+  week.run_until(600)
+  id = week.console().outbox.messages
+      .find_where(it => it.is_waiting() and not it.was_sent() and it.update.stage == :packed)
+    else panic("something should be waiting")
+  update = week.console().outbox.messages[id].update
+  week.text_by_hand(id)
+  week.run_until(601)
+  week.start_outage(Carrier.all, :blackout, 300)
+  week.run_until(900)
+  expect week.console().network.handsets[update.phone].screen.any(it => it.update == update)
+  expect week.console().outbox.messages[id].status is :replaced | :expired
+  week.run_until(1440)
+  expect week.console().outbox.messages[id].outcome() == :by_text
+}
+
+test "the lead's texts are in time with two minutes left, and are refused with one" {
+  minutes_left = each(1, 2)
+  asleep = lagos.customers.map(it => Customer { ..it, diary: Diary.steady(:data_off) })
+  var week = Week(City { ..lagos, customers: asleep, loss_rate: 0.0 }, 0)
+  var asked = 0
+  while week.now < 1440 {
+    week.run_until(week.now + 1)
+    week.set_daily_limit(6000)
+    for id in 0..week.console().outbox.messages.size {
+      message = week.console().outbox.messages[id]
+      if message.is_waiting() and message.update.expires_at() == week.now + minutes_left {
+        asked += 1
+        week.text_by_hand(id)
+      }
+    }
+
+    // The console itself gets no money, so every text is the lead's.
+    week.set_daily_limit(0)
+  }
+
+  texts = if minutes_left == 1 { 0 } else { asked }
+  expect asked > 50 and week.console().outbox.budget.total_spent() == 6 * texts
+
+  // Some land in the very minute that their order moves on, which the console can't foresee.
+  tally = Tally(week.console().outbox.messages)
+  overtaken = week.console().outbox.sends.count(
+    text => lagos.updates.any(it => it.order == text.update.order and it.created_at == text.at + 1)
+  )
+  expect (tally.of(:by_text), tally.of(:late)) == (texts - overtaken, overtaken)
   expect_honest(week.console())
 }
 
