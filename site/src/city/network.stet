@@ -33,6 +33,7 @@ pub type Network {
   claim every method { only_gained(old @handsets, @handsets) }
   // A phone's own inbox can't hide a text, and no text ever needs hiding.
   claim every drop in @drops { drop.channel == :push }
+  // What's on its way is a real send, or the receipt for something on a screen.
   claim every packet in @packets { is_genuine(packet, @carried, @handsets) }
 
 // The update is on the screen of the phone that it's for.

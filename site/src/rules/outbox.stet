@@ -22,9 +22,6 @@ pub type Outbox {
   pub readonly first_waiting: Size,
   pub readonly clock: ProofOnly<Minute> = proof_only(0),
 }
-  // Nothing on record is dated in the future, and nothing was sent before it came in.
-  claim every message in @messages { has_happened(message, @clock) }
-  claim every send in @sends { send.update.created_at <= send.at <= @clock }
   // Nothing was sent but a queued message.
   claim every send in @sends {
     any message in @messages { message.update == send.update }
@@ -33,8 +30,20 @@ pub type Outbox {
   claim every send in @sends {
     send.at < send.update.created_at + send.update.stage.lifetime
   }
+  // Nothing was sent once its order had moved on.
+  claim every send in @sends {
+    every newer in @messages {
+      if send.update.is_older_than(newer.update) { send.at < newer.update.created_at }
+    }
+  }
   // A phone's own inbox can't hide a text, so none was sent that would be stale when it landed.
   claim texts_land_fresh(@sends)
+  // No send is ever struck from the record that the claims above rely on.
+  claim every method {
+    every i, send in old @sends { @sends.get(i) == send }
+  }
+  // Nothing but `send` sends anything, or spends any money.
+  claim every method except [send] { @sends == old @sends }
   // Each day's bill is just what its texts cost, and is within that day's limit.
   claim every day in 0..days_in_week {
     @sends.count(send => send.channel == :text and send.at / 1440 == day) * text_price
@@ -71,13 +80,8 @@ pub type Outbox {
       @messages.get(id) is some(message) and may_become(was, message)
     }
   }
+  // Nothing but `add` queues a message.
   claim every method except [add] { @updates() == (old self).updates() }
-  // No send is ever struck from the record that the claims above rely on.
-  claim every method {
-    every i, send in old @sends { @sends.get(i) == send }
-  }
-  // Nothing but `send` sends anything, or spends any money.
-  claim every method except [send] { @sends == old @sends }
   // An order's updates came in one stage after another, so none is here twice.
   claim every later in 0..@messages.size {
     every earlier in 0..later {
@@ -97,12 +101,9 @@ pub type Outbox {
       }
     }
   }
-  // Nothing was sent once its order had moved on.
-  claim every send in @sends {
-    every newer in @messages {
-      if send.update.is_older_than(newer.update) { send.at < newer.update.created_at }
-    }
-  }
+  // Nothing on record is dated in the future, and nothing was sent before it came in.
+  claim every message in @messages { has_happened(message, @clock) }
+  claim every send in @sends { send.update.created_at <= send.at <= @clock }
   // Each minute's work starts at `first_waiting`, and misses nothing by that.
   claim @first_waiting <= @messages.size
   claim every id in 0..@first_waiting { not @messages[id].is_waiting() }
@@ -135,6 +136,7 @@ spec fn has_happened(message: Message, now: Minute) -> Bool {
   }
 }
 
+// From the minute `by` on, it could no longer be sent, or be shown in time to count as useful.
 spec fn had_ended(message: Message, by: Minute) -> Bool {
   message.status != :waiting
     and (message.replaced_at is some(at) and at <= by
@@ -146,9 +148,11 @@ spec fn may_become(was: Message, message: Message) -> Bool {
   match was.status {
     :waiting =>
       message.update == was.update and (was.texted_at is none or message.texted_at == was.texted_at)
-    :replaced | :expired if message.status is :confirmed(_, _) => message
-      == Message { ..was, status: message.status }
-    :replaced | :expired | :confirmed(_, _) => message == was
+    :replaced | :expired => {
+      is_confirmed = message.status is :confirmed(_, _)
+      message == Message { ..was, status: if is_confirmed { message.status } else { was.status } }
+    }
+    :confirmed(_, _) => message == was
   }
 }
 

@@ -7,6 +7,7 @@ import ../console/demand { Demand }
 import ../console/strategy { Strategy }
 import ../console/watch { Watch }
 import ../rules/clock { Minute }
+import ../rules/message { Message }
 import ../rules/outbox { Outbox }
 import ../rules/update { Channel, Update, are_in_order }
 
@@ -21,6 +22,11 @@ pub type Run {
   claim every message in @outbox.messages {
     if message.status is :confirmed(receipt, _) { is_displayed(receipt.shown, @network.handsets) }
   }
+  // Nothing that has expired is still shown as waiting.
+  claim every message in @outbox.messages {
+    if message.status == :waiting { @outbox.clock < message.update.expires_at() }
+  }
+  // What has happened stands, and only setting the budget moves a limit.
   claim every method { follows(old self, self) }
   claim every method except [set_daily_limit] { has_same_limits(old self, self) }
 
@@ -28,10 +34,14 @@ pub type Run {
 pub spec fn follows(was: Run, run: Run) -> Bool {
   run.strategy == was.strategy
     and every i, send in was.outbox.sends { run.outbox.sends.get(i) == send }
-    and every id, message in was.outbox.messages {
-      if message.status is :confirmed(_, _) { run.outbox.messages.get(id) == message }
-    }
+    and stay_confirmed(was.outbox.messages, run.outbox.messages)
     and only_gained(was.network.handsets, run.network.handsets)
+}
+
+spec fn stay_confirmed(before: [Message], after: [Message]) -> Bool {
+  every id, message in before {
+    if message.status is :confirmed(_, _) { after.get(id) == message }
+  }
 }
 
 pub spec fn has_same_limits(was: Run, run: Run) -> Bool {
@@ -54,11 +64,17 @@ pub fn Run.catch_up(edit self, fresh: [Update], links: [Link], now: Minute) {
   proved require are_in_order(@outbox.updates() + fresh)
   claim @outbox.clock == now and @outbox.updates() == (old @outbox).updates() + fresh
 
-  for receipt in @network.advance(links, now) { @outbox.confirm(receipt, now) }
+  for receipt in @network.advance(links, now) {
+    // These invariants spare the prover a long search.
+    invariant stay_confirmed(old @outbox.messages, @outbox.messages)
+
+    @outbox.confirm(receipt, now)
+  }
+
   @outbox.expire(now)
-  for added, update in fresh {
+  for update in fresh {
     invariant @outbox.clock == now and @outbox.sends == old @outbox.sends
-    invariant @outbox.updates() == (old @outbox).updates() + fresh[..added]
+    invariant stay_confirmed(old @outbox.messages, @outbox.messages)
 
     @outbox.add(update)
   }

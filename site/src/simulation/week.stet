@@ -17,15 +17,17 @@ pub type Week {
   pub readonly demand: Demand = Demand(),
   pub readonly runs: List<Run>,
 }
-  claim are_in_order(@city.updates)
+  // There's a run for each strategy, in the order that they're listed.
+  claim @runs.size == Strategy.all.size and every i, run in @runs { Int(run.strategy) == i }
   // Every rule is judged by the time on the page's clock, and that never goes back.
   claim every run in @runs { run.outbox.clock == @now }
-  // Each strategy has been given all the news so far, and nothing else.
+  claim every method { @now >= old @now }
+  // Each strategy has been given all the news so far, in order, and nothing else.
+  claim are_in_order(@city.updates)
   claim every run in @runs {
     run.outbox.updates() == @city.updates[..count_until(@city.updates, @now)]
   }
-  claim every method { @now >= old @now }
-  claim @runs.size == Strategy.all.size and every i, run in @runs { Int(run.strategy) == i }
+  // No run is swapped for another, or for an earlier copy that has spent less.
   claim every method {
     every i, was in old @runs { follows(was, @runs[i]) }
   }
