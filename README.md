@@ -19,25 +19,30 @@ The page opens on Tuesday morning, with a day of habits learned. Pause it, speed
 
 ## The rules, and what's proved
 
-These are proved of the code in site/src/rules. No other code can make a send or a receipt, so they hold whatever a strategy, the network or a button asks for.
+These are proved of the whole simulated week, for every seed and every strategy, whatever the lead does and whatever the network loses or delays. Each is judged by the time on the page's clock, so nothing can be backdated.
 
 | Rule | What's proved |
 |-|-|
-| A phone never displays an older update for an order after a newer one. | That, in whatever order messages land. A phone also shows nothing twice and nothing that has expired, and does show any other update that reaches it. |
-| Expired messages are never sent. | Every send is dated before its update expires. A send is refused only if the message has expired or is no longer waiting, or if it's a text that's marked as already sent or can't be paid for. |
-| Text spending never exceeds the budget. | Each day's bill is just what that day's texts cost, and is within its limit. Only setting the budget moves a limit. |
-| A message counts as confirmed only when its receipt comes back. | Nothing else confirms a message, the receipt is for that very update, and a phone gives a receipt only for what it has displayed. |
+| A phone never displays an older update for an order after a newer one. | That, in whatever order messages land. A phone shows only what was sent to it, nothing twice and nothing that has expired, and does show any other update that reaches it. Nothing is wiped from its screen. No text ever lands expired or after newer news, so the app never has to hide one. |
+| Expired messages are never sent. | Every send is made after its update came in, before it expires and before its order moves on. A waiting message expires in just the minute that its time is up. A send is refused only if the message has expired or is no longer waiting, or if it's a text that has been sent already, would land too late or can't be paid for. |
+| Text spending never exceeds the budget. | Each day's bill is just what that day's texts cost, and is within its limit. No update is paid for twice. Only setting the budget moves a limit. |
+| A message counts as confirmed only when its receipt comes back. | A confirmed message was sent, then shown on its own customer's phone by that channel, and then heard of. No handler or task confirms one with anything but a receipt that the network returned. A receipt changes no other message, and a confirmed message never changes again. |
+| "Arrived while useful" is honest. | Every update that has come in is in the outbox, once. It counts as useful just when its receipt says that it was shown before it expired and before its order moved on, and as a push or a text by that receipt's channel. A tally counts the messages that it's given exactly, and its percentage rounds down. |
 
 It's also proved that a newer update replaces its order's waiting ones and no others, and that the console decides on a text only when that leaves its reserve for more urgent news. Estimating the reserve is only tested.
 
-**Only tested:** that the simulation gives those rules the right time and takes each message to the right phone; the forecasts; noticing an outage; and all that the page draws. Page tests read the figures, lists and charts back, and compare them with a recount or with answers worked out by hand. One test finds that the console beats the three other strategies over three whole weeks, at ₦600 a day and with no outages.
+**Checked by the compiler,** from package.stet: only city/network.stet can make a phone or get a receipt from one, only simulation/run.stet can make an outbox or confirm a message, and the only view that can set the budget is the slider's file.
+
+**Where the proofs stop.** They say what can't happen, and would allow a network that delivered nothing, or a console that ignored its receipts. They take the price of a text and each stage's lifetime as given. They don't cover a call that panics, and a bad index is caught by a check at run time. Starting over replaces the whole week, bills and all. The claim about handlers relies on Stet's model of a page, which is experimental.
+
+**Only tested:** that messages and receipts get through when there's a link, and not when there's none; that each receipt that comes back is passed on to the outbox; that the budget is the one on the slider; the forecasts; noticing an outage; which messages go into each figure; and all that the page draws. Page tests read the figures, lists and charts back, and compare them with a recount or with answers worked out by hand. One test finds that the console beats the three other strategies over three whole weeks, at ₦600 a day and with no outages.
 
 ## Where the brief was silent
 
 - **The budget is daily,** and doesn't carry over. If you cut it below what today has spent, texts stop, today's limit stays at what was spent, and the new one applies from midnight.
 - **"Useful"** means that a receipt says the update was shown before it expired, and before its order moved on. If the receipt is lost, it doesn't count, even though the customer saw it. A slow receipt still counts when it comes. Percentages leave out waiting updates, and round down.
 - **A forecast** counts the earlier days on which the phone was online between this time and the update's expiry. The console waits if that makes the chance 50% or more.
-- **A text lands in a minute or not at all,** and is paid for either way. A phone's own inbox can't hide a late text, so a real service would have to ask its networks not to hold them. Pushes can be held and reordered, and the app hides those that are stale.
+- **A text lands in a minute or not at all,** and is paid for either way. A phone's own inbox can't hide a late text, so a real service would have to ask its networks not to hold them. None is sent in an update's last minute, even by hand, since it would land as the update expires. One that lands in the very minute that its order moves on is shown, and counts as outdated. Pushes can be held and reordered, and the app hides those that are stale.
 - **The network loses 4%** of messages and receipts. Each strategy has its own luck with those, so a gap of a point between two of them means little.
 
 ## The code
@@ -45,9 +50,9 @@ It's also proved that a newer update replaces its order's waiting ones and no ot
 | In site/src | |
 |-|-|
 | rules/ | The phone, the outbox and the budget, with their claims |
-| city/ | The made-up customers, orders, network and outages |
+| city/ | The made-up customers, orders and outages, and the network with its claims |
 | console/ | What the console learns, and how it decides |
-| simulation/ | The week that joins those, and its tallies |
+| simulation/ | The week that joins those, the claims that span them, and the tallies |
 | session.stet, views/ | The page's state, and what it draws |
 
 The page uses Stet's look, icons, data_table, dialog, menus, tabs, tooltips and shortcuts. The comparison of strategies isn't a data_table, since it's four bars in a fixed order. There are no toasts, since each action shows its result where it's taken. Stet has no part for charts here, so those are drawn by hand.
