@@ -24,18 +24,18 @@ These are proved of the whole simulated week, for every seed and every strategy,
 | Rule | What's proved |
 |-|-|
 | A phone never displays an older update for an order after a newer one. | That, in whatever order messages land. A phone shows only what was sent to it, nothing twice and nothing that has expired, and does show any other update that reaches it. Nothing is wiped from its screen. No text ever lands expired or after newer news, so the app never has to hide one. |
-| Expired messages are never sent. | Every send is made after its update came in, before it expires and before its order moves on. A waiting message expires in just the minute that its time is up. A send is refused only if the message has expired or is no longer waiting, or if it's a text that has been sent already, would land too late or can't be paid for. |
+| Expired messages are never sent. | Every send is made after its update came in, before it expires and before its order moves on. A waiting message expires in just the minute that its time is up. The outbox refuses a send only if the message has expired or is no longer waiting, or if it's a text that has been sent already, would land too late or can't be paid for. |
 | Text spending never exceeds the budget. | Each day's bill is just what that day's texts cost, and is within its limit. No update is paid for twice. Only setting the budget moves a limit. |
 | A message counts as confirmed only when its receipt comes back. | A confirmed message was sent, then shown on its own customer's phone by that channel, and then heard of. No handler or task confirms one with anything but a receipt that the network returned. A receipt changes no other message, and a confirmed message never changes again. |
 | "Arrived while useful" is honest. | Every update that has come in is in the outbox, once. It counts as useful just when its receipt says that it was shown before it expired and before its order moved on, and as a push or a text by that receipt's channel. A tally counts the messages that it's given exactly, and its percentage rounds down. |
 
 It's also proved that a newer update replaces its order's waiting ones and no others, and that the console decides on a text only when that leaves its reserve for more urgent news. Estimating the reserve is only tested.
 
-**Checked by the compiler,** from package.stet: only city/network.stet can make a phone or get a receipt from one, only simulation/run.stet can make an outbox or confirm a message, and the only view that can set the budget is the slider's file.
+**Checked by the compiler,** from package.stet: only city/network.stet can make a phone or get a receipt from one, only simulation/run.stet can make an outbox or confirm a message, only session.stet can set the week's budget, and only the slider's file can call its `set_daily_limit`.
 
-**Where the proofs stop.** They say what can't happen, and would allow a network that delivered nothing, or a console that ignored its receipts. They take the price of a text and each stage's lifetime as given. They don't cover a call that panics, and a bad index is caught by a check at run time. Starting over replaces the whole week, bills and all. The claim about handlers relies on Stet's model of a page, which is experimental.
+**Where the proofs stop.** They say what can't happen, and would allow a network that delivered nothing, or a console that sent nothing or ignored its receipts. They take the price of a text and each stage's lifetime as given. They don't cover a call that panics, and a bad index is caught by a check at run time. Starting over replaces the whole week, bills and all. The claim about handlers relies on Stet's model of a page, which is experimental.
 
-**Only tested:** that messages and receipts get through when there's a link, and not when there's none; that each receipt that comes back is passed on to the outbox; that the budget is the one on the slider; the forecasts; noticing an outage; which messages go into each figure; and all that the page draws. Page tests read the figures, lists and charts back, and compare them with a recount or with answers worked out by hand. One test finds that the console beats the three other strategies over three whole weeks, at ₦600 a day and with no outages.
+**Only tested:** that what the console decides is sent; that messages and receipts get through when there's a link, and not when there's none; that each receipt that comes back is passed on to the outbox; that the budget is the one on the slider; the forecasts; noticing an outage; which messages go into each figure; and all that the page draws. Page tests read the figures, lists and charts back, and compare them with a recount or with answers worked out by hand. One test finds that the console beats the three other strategies over three whole weeks, at ₦600 a day and with no outages.
 
 ## Where the brief was silent
 
