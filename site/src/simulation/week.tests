@@ -3,6 +3,8 @@ import ../city/routine { Diary }
 import ../rules/update { Stage, Update }
 import ./tally { Tally, urgent_tally }
 
+const lagos = City(1)
+
 // Bisi is online from 13:00 to 13:20 every day, but her battery is dead on Wednesday evening.
 fn one_phone(updates: [(Stage, Int)]) -> Week {
   var diary = Diary.steady(:data_off)
@@ -30,6 +32,26 @@ test "after a text is lost, the next to that phone is held for half an hour" {
   evening = 2 * 1440 + 1100
   week = one_phone([(:on_the_way, evening), (:on_the_way, evening + 10)])
   expect week.console().outbox.sends.map(send => send.at - evening) == [0, 30]
+}
+
+// Each order has a phone of its own that never has data, and nothing is lost.
+fn sleepers(news: [(Size, Stage, Int)], daily_limit: Size) -> Week {
+  asleep = lagos.customers[..4].map(it => Customer { ..it, diary: Diary.steady(:data_off) })
+  updates = news
+    .map(((order, stage, created_at)) => Update { order, phone: order, stage, created_at })
+    .sorted_by(update => update.created_at)
+  Week(City { seed: 1, customers: asleep, updates, loss_rate: 0.0 }, daily_limit)
+}
+
+test "news that comes in together doesn't spend what's kept for the riders" {
+  stages = [(Stage.accepted, 1020), (Stage.on_the_way, 1030), (Stage.arriving, 1080)]
+  var week =
+    sleepers([0, 1, 2, 3].flat_map(order => stages.map(it => (Size(order), it.0, it.1))), 24)
+  week.run_until(1200)
+
+  // Three of the four texts are kept for the four riders that are still to arrive.
+  expect week.console().outbox.sends.map(send => send.update.stage)
+    == [:on_the_way, :arriving, :arriving, :arriving]
 }
 
 type Meddling =
@@ -77,8 +99,6 @@ fn expect_honest(run: Run) {
     expect not screen.any(it => text.update.is_older_than(it.update) and it.shown_at <= text.at + 1)
   }
 }
-
-const lagos = City(1)
 
 test "whatever the lead does, phones show what was sent and receipts tell the truth" (
   steps: [Meddling; 6],
