@@ -6,7 +6,7 @@ import ../console/briefing { Briefing }
 import ../console/demand { Demand }
 import ../console/strategy { Strategy }
 import ../console/watch { Watch }
-import ../rules/clock { Minute }
+import ../rules/clock { Minute, day_of }
 import ../rules/message { Message }
 import ../rules/outbox { Outbox }
 import ../rules/update { Channel, Update, are_in_order }
@@ -83,6 +83,14 @@ pub fn Run.catch_up(edit self, fresh: [Update], links: [Link], now: Minute) {
 pub fn Run.dispatch(edit self, watch: Watch, demand: Demand, links: [Link], now: Minute) {
   proved require now == @outbox.clock
   claim @outbox.clock == now and @outbox.updates() == (old @outbox).updates()
+
+  // Whenever the console pays for a text, what's really left still covers more urgent news.
+  claim before Outbox.send(outbox, id, channel, _) {
+    if old @strategy == :learned and channel == :text {
+      outbox.budget.days[day_of(now)].texts_left()
+        > demand.reserve_above(outbox.messages[id].update.stage, now)
+    }
+  }
 
   briefing = Briefing(@outbox, demand, now)
   for id in @outbox.first_waiting..@outbox.messages.size {
