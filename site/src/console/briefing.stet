@@ -1,4 +1,5 @@
 // Gathers the facts for one minute's decisions, from only what the console has sent and heard.
+import ../rules/budget { Budget }
 import ../rules/clock { Minute, day_of }
 import ../rules/outbox { Outbox }
 import ../rules/update { Stage, Update }
@@ -12,12 +13,11 @@ const longest_lifetime = Stage.all.map(stage => stage.lifetime).max() else 0
 
 data LostText { phone: Size, sent_at: Minute }
 
-pub type Briefing { now: Minute, texts_left: Int, reserves: List<Int>, lost_texts: List<LostText> }
+pub type Briefing { now: Minute, reserves: List<Int>, lost_texts: List<LostText> }
 
 pub fn Briefing.new(outbox: Outbox, demand: Demand, now: Minute) -> Briefing {
   Briefing {
     now,
-    texts_left: outbox.budget.days[day_of(now)].texts_left(),
     reserves: Stage.all.map(stage => demand.reserve_above(stage, now)),
     lost_texts: lost_texts(outbox, now),
   }
@@ -36,7 +36,8 @@ fn lost_texts(outbox: Outbox, now: Minute) -> List<LostText> {
   lost
 }
 
-pub fn Briefing.facts_for(self, update: Update, watch: Watch) -> Facts {
+// The budget isn't kept in the briefing, since each text changes it within the minute.
+pub fn Briefing.facts_for(self, update: Update, watch: Watch, budget: Budget) -> Facts {
   carrier = watch.carriers[update.phone]
   is_network_quiet = watch.is_quiet(carrier, @now)
   is_phone_lost = @lost_texts.any(
@@ -49,7 +50,7 @@ pub fn Briefing.facts_for(self, update: Update, watch: Watch) -> Facts {
     is_network_quiet,
     seems_dead: is_phone_lost or is_network_lost,
     forecast: watch.forecast(update, @now),
-    texts_left: @texts_left,
+    texts_left: budget.days[day_of(@now)].texts_left(),
     reserve: @reserves[Int(update.stage)],
   }
 }

@@ -11,7 +11,7 @@ test "one lost text holds back a whole network's, but only if that network is qu
   watch.observe([false, false, is_glo_heard, false], 1440 + 600)
 
   briefing = Briefing(outbox, Demand(), 1440 + 600)
-  expect briefing.facts_for(news(0), watch).seems_dead
-  expect briefing.facts_for(news(1), watch).seems_dead != is_glo_heard
-  expect not briefing.facts_for(news(3), watch).seems_dead
+  expect briefing.facts_for(news(0), watch, outbox.budget).seems_dead
+  expect briefing.facts_for(news(1), watch, outbox.budget).seems_dead != is_glo_heard
+  expect not briefing.facts_for(news(3), watch, outbox.budget).seems_dead
 }

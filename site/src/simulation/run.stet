@@ -96,7 +96,8 @@ pub fn Run.dispatch(edit self, watch: Watch, demand: Demand, links: [Link], now:
   for id in @outbox.first_waiting..@outbox.messages.size {
     message = @outbox.messages[id]
     if not message.is_waiting() { continue }
-    decision = @strategy.decide(message, briefing.facts_for(message.update, watch), now)
+    facts = briefing.facts_for(message.update, watch, @outbox.budget)
+    decision = @strategy.decide(message, facts, now)
     if decision.channel is some(channel) { @send(id, channel, links, now) }
   }
 }

@@ -19,17 +19,17 @@ test "the queue follows the chosen phone, and explains each wait" {
   ]
   tab.click(css("#phone-6"))
   expect tab.texts(css(".queue .why"))
-    == ["Saving the money. What's left, enough for 81 texts, is kept for more urgent news."]
+    == ["Saving the money. What's left, enough for 79 texts, is kept for more urgent news."]
   tab.click(css("#phone-0"))
   expect tab.has_text(css(".queue"), "Nothing is waiting.")
 }
 
 test "a text sent by hand is paid for once, and waits for its receipt" {
   tab = paused_tab()
-  expect tab.texts(css("#spent .figure")) == ["₦114 of ₦600"]
+  expect tab.texts(css("#spent .figure")) == ["₦126 of ₦600"]
   confirmed = tab.texts(css("#confirmed .figure"))
   tab.double_click(text_button)
-  expect tab.texts(css("#spent .figure")) == ["₦120 of ₦600"]
+  expect tab.texts(css("#spent .figure")) == ["₦132 of ₦600"]
   expect tab.texts(css("#confirmed .figure")) == confirmed
   expect tab.is_disabled(text_button) and tab.is_visible("Sent, but not confirmed.")
   tab.click("Play")
