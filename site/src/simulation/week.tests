@@ -54,6 +54,16 @@ test "news that comes in together doesn't spend what's kept for the riders" {
     == [:on_the_way, :arriving, :arriving, :arriving]
 }
 
+test "the day's last text goes to a rider who's arriving, and not to older news that was waiting" {
+  var week = sleepers(
+    [(0, :accepted, 1020), (1, :accepted, 1020), (0, :on_the_way, 1030), (1, :arriving, 1040)],
+    6,
+  )
+  week.run_until(1200)
+  expect week.console().outbox.sends.map(send => (send.update.stage, send.at))
+    == [(:arriving, 1040)]
+}
+
 type Meddling =
   | pass_time(u8)
   | outage(Carrier?, Fault, u8)
