@@ -64,6 +64,33 @@ test "the day's last text goes to a rider who's arriving, and not to older news 
     == [(:arriving, 1040)]
 }
 
+type Gap = Int where 1 <= it <= 3
+type FewTexts = Int where 1 <= it <= 12
+
+// The gaps between an order's stages are short, so that updates often come in together.
+test "no text goes to lesser news while a sleeper's urgent news goes without" (
+  orders: [[Gap; 5]; 4],
+  texts: FewTexts,
+) {
+  var news = List<(Size, Stage, Int)>()
+  for order, gaps in orders {
+    for i, stage in Stage.all { news.push((order, stage, 1020 + gaps[..=i].sum())) }
+  }
+
+  var week = sleepers(news, 6 * texts)
+  week.run_until(1020)
+  for now in 1021..1040 {
+    week.run_until(now)
+    outbox = week.console().outbox
+    passed_over = outbox.messages.filter(
+      it => it.is_waiting() and not it.was_sent() and it.update.stage.is_urgent()
+    )
+    for text in outbox.sends.filter(send => send.at == now) {
+      expect passed_over.all(it => it.update.stage.worth <= text.update.stage.worth)
+    }
+  }
+}
+
 type Meddling =
   | pass_time(u8)
   | outage(Carrier?, Fault, u8)
