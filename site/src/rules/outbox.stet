@@ -317,3 +317,18 @@ pub fn Outbox.waiting_for(self, phone: Size) -> List<Size> {
 
   ids
 }
+
+// Has the most urgent first, so that they get the money if it's short, and otherwise the oldest.
+pub fn Outbox.waiting_by_worth(self) -> List<Size> {
+  claim every id in 0..@messages.size { result.has(id) == (@messages[id].status == :waiting) }
+  claim every i in 1..result.size {
+    @messages[result[i - 1]].update.stage.worth >= @messages[result[i]].update.stage.worth
+  }
+
+  var ids = List<Size>()
+  for id in @first_waiting..@messages.size {
+    if @messages[id].is_waiting() { ids.push(id) }
+  }
+
+  ids.sorted_by(id => -@messages[id].update.stage.worth)
+}

@@ -93,9 +93,8 @@ pub fn Run.dispatch(edit self, watch: Watch, demand: Demand, links: [Link], now:
   }
 
   briefing = Briefing(@outbox, demand, now)
-  for id in @outbox.first_waiting..@outbox.messages.size {
+  for id in @outbox.waiting_by_worth() {
     message = @outbox.messages[id]
-    if not message.is_waiting() { continue }
     facts = briefing.facts_for(message.update, watch, @outbox.budget)
     decision = @strategy.decide(message, facts, now)
     if decision.channel is some(channel) { @send(id, channel, links, now) }
