@@ -189,6 +189,16 @@ test "a text that's on the screen isn't confirmed while its receipt is held up" 
   expect week.console().outbox.messages[id].outcome() == :by_text
 }
 
+test "a blackout that outlasts the week lets no receipt through, even in the last minute" {
+  sunday_evening = 6 * 1440 + 1080
+  var week = sleepers([(0, :arriving, sunday_evening)], 6)
+  week.run_until(sunday_evening + 1)
+  expect week.console().network.handsets[0].screen.size == 1
+  week.start_outage(Carrier.all, :blackout, 720)
+  week.run_until(last_minute)
+  expect week.console().outbox.messages[0].outcome() == :expired
+}
+
 test "the lead's texts are in time with two minutes left, and are refused with one" {
   minutes_left = each(1, 2)
   asleep = lagos.customers.map(it => Customer { ..it, diary: Diary.steady(:data_off) })
