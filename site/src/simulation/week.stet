@@ -93,6 +93,12 @@ fn Week.links_at(self, minute: Minute) -> List<Link> {
 }
 
 pub fn Week.start_outage(edit self, take carriers: List<Carrier>, fault: Fault, minutes: Size) {
+  // It's in force in just the minutes that the lead asked for, as far as the week goes.
+  claim @outages.last() is some(outage)
+    and outage.carriers == old carriers
+    and outage.fault == fault
+    and every minute: Minute { outage.covers(minute) == (@now <= minute < @now + minutes) }
+
   @outages.push(Outage { carriers, fault, from: @now, until: min(@now + minutes, last_minute) })
 }
 
