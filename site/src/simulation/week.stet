@@ -99,7 +99,7 @@ pub fn Week.start_outage(edit self, take carriers: List<Carrier>, fault: Fault, 
     and outage.fault == fault
     and every minute: Minute { outage.covers(minute) == (@now <= minute < @now + minutes) }
 
-  @outages.push(Outage { carriers, fault, from: @now, until: min(@now + minutes, last_minute) })
+  @outages.push(Outage { carriers, fault, from: @now, until: min(@now + minutes, last_minute + 1) })
 }
 
 pub fn Week.end_outage(edit self, index: Size) {

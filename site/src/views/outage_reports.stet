@@ -41,7 +41,7 @@ view Report(outage: Outage, on.end) {
         <h3>{outage.title()}</h3>
         <p class="hint">"From {day_and_time(outage.from)}, for {span_text(outage.minutes())}"</p>
       </div>
-      if outage.covers(session.now) {
+      if outage.covers(session.now) and not session.week.is_over() {
         <button class="small" aria-label="End {outage.title()}" on.click={on.end()}>"End"</button>
       }
     </header>

@@ -63,3 +63,14 @@ test "the same outage can't be started twice, and one that's taken back leaves n
   tab.click("End now: Congestion on Glo")
   expect tab.count(css("#outages h3, .fault")) == 0
 }
+
+test "an outage that outlasts the week runs to midnight, and is then too late to end" {
+  tab = paused_tab()
+  for _ in 0..5 { tab.click("+1 day") }
+  for _ in 0..2 { tab.click("+1 hour") }
+  tab.type("Length of an outage", "for 12 h")
+  inject(tab, "Glo", "Blackout")
+  expect tab.is_visible("From Sun 13:00, for 11 h") and tab.is_visible("End Blackout on Glo")
+  tab.click("+1 day")
+  expect tab.texts(css(".fault")) == ["Blackout"] and not tab.is_visible("End Blackout on Glo")
+}
