@@ -11,6 +11,16 @@ pub fn paused_tab() -> BrowserTab {
   tab
 }
 
+// Presses Tab until the target has the focus, and fails if it never does.
+pub fn tab_to(tab: BrowserTab, target: Str) {
+  for _ in 0..100 {
+    if tab.is_focused(target) { return }
+    tab.press("tab")
+  }
+
+  panic("Tab never reaches {target}")
+}
+
 pub fn twin_week(seed: Int = 1) -> Week {
   var week = Week(City(seed), 600)
   week.run_until(1440 + 660)

@@ -1,5 +1,5 @@
-import test_tabs { css, wait }
-import ./helpers { paused_tab }
+import test_tabs { BrowserTab, becomes_true, css, wait }
+import ./helpers { paused_tab, tab_to }
 
 with test_tabs
 
@@ -53,4 +53,20 @@ test "the lead can't text by hand in an update's last minute, and is told why" {
   tab.press("m")
   expect tab.has_text(css(".queue"), "Too late for a text. It would land as the update expires.")
   expect tab.is_disabled("Text ₦6: order 1095")
+}
+
+fn is_cut_short(tab: BrowserTab) -> Bool {
+  (box, last) = (tab.bounding_box(css(".queue")), tab.bounding_box(css(".queue li:last-child")))
+  last.y + last.height > box.y + box.height
+}
+
+test "the keyboard can scroll to the end of a long queue, even with no button to press" {
+  tab = paused_tab()
+  tab.resize(390, 800)
+  tab.type("Daily text budget", "0")
+  tab.click(css("#phone-46"))
+  expect is_cut_short(tab)
+  tab_to(tab, css(".queue"))
+  tab.press("end")
+  expect becomes_true(5s, () => not is_cut_short(tab))
 }
