@@ -36,6 +36,23 @@ test "the keys drive the clock, and open the guide" {
   expect tab.texts(css(".clock")) == ["Wednesday 12:01"]
 }
 
+test "the keyboard reaches everything that has a tooltip" {
+  tab = open_tab("/")
+  for label in ["Pause", "Break Glo", "Blackout", "+1 hour"] { tab.click(label) }
+  focused = css("[data-tip]:focus")
+  var reached = Set<Text>()
+  for _ in 0..120 {
+    tab.press("tab")
+
+    // The right arrow goes on through a group that shares a Tab stop.
+    while tab.count(focused) == 1 and reached.add(tab.attribute(focused, "data-tip") else "") {
+      tab.press("right")
+    }
+  }
+
+  expect reached.size > 0 and reached.size == tab.count(css("[data-tip]"))
+}
+
 test "the page fits a phone, a tablet and a small laptop" {
   tab = open_tab("/")
   tab.click("Pause")
