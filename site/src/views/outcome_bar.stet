@@ -10,7 +10,13 @@ pub fn breakdown(tally: Tally) -> Text {
 }
 
 pub view OutcomeBar(tally: Tally) {
-  <div class="outcome-bar" role="img" aria-label={breakdown(tally)} data-tip={breakdown(tally)}>
+  <div
+    class="outcome-bar"
+    role="img"
+    tabindex="0"
+    aria-label={breakdown(tally)}
+    data-tip={breakdown(tally)}
+  >
     for outcome in Outcome.all {
       <span class="tone-{outcome.name}" style.flex-grow={tally.of(outcome)}></span>
     }

@@ -1,5 +1,5 @@
 /* Its height doesn't follow its contents, so the page holds still while messages come and go. */
-.queue { flex: 1 0 auto; height: 15rem; overflow-y: auto; outline: none; }
+.queue { flex: 1 0 auto; height: 15rem; overflow-y: auto; }
 
 li {
   display: grid;

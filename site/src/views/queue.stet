@@ -13,7 +13,7 @@ import ./reasons { headline, reason }
 pub view Queue(customer: Customer) {
   live ids = session.week.console().outbox.waiting_for(customer.phone)
 
-  <div class="queue" tabindex="-1">
+  <div class="queue" role="group" aria-label="Waiting for {customer.name}" tabindex="0">
     <h3>"Waiting for {customer.name}"</h3>
     if @ids.is_empty() {
       <p class="hint">"Nothing is waiting. A phone gets a white token when something is."</p>

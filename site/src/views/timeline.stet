@@ -1,4 +1,5 @@
 // A day's updates, stacked by what became of them, in the half hour that each came in.
+import widgets/list_keys
 import widgets/tabs
 import ../city/city { closing_time, opening_time }
 import ../city/outage { Outage }
@@ -51,6 +52,8 @@ fn tally_from(from: Int, minutes: Int) -> Tally {
 }
 
 view Chart(start: Int) {
+  // The bars share one Tab stop, which is at this one, and the arrows move among them.
+  var current: Size = 0
   live tallies = List.filled_by(
     open_minutes / bar_minutes,
     i => tally_from(start + i * bar_minutes, bar_minutes),
@@ -58,16 +61,29 @@ view Chart(start: Int) {
   live lines = label_lines(session.week.outages)
   live top = max((@tallies.map(tally => tally.total()).max() else 0).ceil_div(10) * 10, 30)
 
+  fn move_focus(event: KeyEvent) {
+    move = list_keys.move_for(event.key, :row) else return
+    next = list_keys.item_after(move, @current, @tallies.size, :stop, _ => true) else return
+    event.prevent_default()
+    Window.focus("bar-{start + next * bar_minutes}")
+  }
+
   <div class="chart">
     <div class="scale" aria-hidden="true">
       <span>"{@top}"</span><span>"{@top / 2}"</span><span>"0"</span>
     </div>
-    <div class="plot">
+    <div class="plot" role="group" aria-label="Half hours" on.keydown={move_focus(event)}>
       for i, outage in session.week.outages key i {
         <Band outage={outage} start={start} line={@lines[i]}/>
       }
       for i, tally in @tallies key i {
-        <Bar tally={tally} from={start + i * bar_minutes} top={@top}/>
+        <Bar
+          tally={tally}
+          from={start + i * bar_minutes}
+          top={@top}
+          tabindex={if i == @current { 0 } else { -1 }}
+          on.focus={@current = i}
+        />
       }
     </div>
     <div class="hours" aria-hidden="true">
@@ -76,10 +92,10 @@ view Chart(start: Int) {
   </div>
 }
 
-view Bar(tally: Tally, from: Int, top: Int) {
+view Bar(tally: Tally, from: Int, top: Int, ...div) {
   live label = "{time_text(from)}: {breakdown(tally)}"
 
-  <div class="bar" id="bar-{from}" role="img" aria-label={@label} data-tip={@label}>
+  <div class="bar" id="bar-{from}" role="img" aria-label={@label} data-tip={@label} ...>
     for outcome in Outcome.all {
       <span class="tone-{outcome.name}" style.height="{percent(tally.of(outcome), top)}%"></span>
     }
