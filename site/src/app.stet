@@ -3,6 +3,7 @@ import widgets/tooltips
 import ./city/network { Network }
 import ./rules/outbox { Outbox }
 import ./session
+import ./simulation/week { Week }
 import ./views/commands { commands, perform }
 import ./views/comparison { Comparison }
 import ./views/figures { Figures }
@@ -18,6 +19,9 @@ import ./views/wall { Wall }
 claim before Outbox.confirm(_, receipt, _) {
   any Network.advance returned receipts { receipts.has(receipt) }
 }
+
+// Nothing in the session can move the budget, apart from the function that the slider calls.
+claim never uses Week.set_daily_limit except [session.set_daily_limit]
 
 view Page() {
   var listener = shortcuts.Listener()

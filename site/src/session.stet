@@ -27,7 +27,6 @@ pub table Overlay | title: Str {
 }
 
 pub var week = open_week(1, starting_limit)
-pub var daily_limit: Size = starting_limit
 pub var speed = Speed.slow
 pub var selected_phone: Size = opening_phone
 pub var restarts = 0
@@ -36,6 +35,7 @@ var is_paused = false
 
 pub live city = @week.city
 pub live now = @week.now
+pub live daily_limit = @week.daily_limit
 pub live messages = @week.console().outbox.messages
 pub live is_playing = not @is_paused and not @week.is_over()
 
@@ -74,10 +74,7 @@ pub fn set_speed(chosen: Speed) { @speed = chosen }
 
 pub fn select_phone(phone: Size) { @selected_phone = phone }
 
-pub fn set_daily_limit(limit: Size) {
-  @daily_limit = limit
-  @week.set_daily_limit(limit)
-}
+pub fn set_daily_limit(limit: Size) { @week.set_daily_limit(limit) }
 
 pub fn skip_ahead(minutes: Int) { @week.run_until(@now + minutes) }
 

@@ -4,7 +4,7 @@ import ../city/outage { Fault, Link, Outage, faults_on }
 import ../console/demand { Demand }
 import ../console/strategy { Strategy }
 import ../console/watch { Watch }
-import ../rules/clock { Minute, day_length, last_minute }
+import ../rules/clock { Minute, day_length, days_in_week, last_minute }
 import ../rules/message { Message }
 import ../rules/update { Update, are_in_order }
 import ./run { Run, follows, has_same_limits }
@@ -12,6 +12,7 @@ import ./run { Run, follows, has_same_limits }
 pub type Week {
   pub readonly city: Frozen<City>,
   pub readonly now: Minute = 0,
+  pub readonly daily_limit: Size,
   pub readonly outages: List<Outage> = [],
   pub readonly watch: Watch,
   pub readonly demand: Demand = Demand(),
@@ -33,7 +34,14 @@ pub type Week {
   }
   // Only the operations lead moves a limit.
   claim every method except [set_daily_limit] {
-    every i, was in old @runs { has_same_limits(was, @runs[i]) }
+    @daily_limit == old @daily_limit
+      and every i, was in old @runs { has_same_limits(was, @runs[i]) }
+  }
+  // From today on, each limit is the one that she chose, unless more than that was already spent.
+  claim every run in @runs {
+    every day in @now / 1440..days_in_week {
+      run.outbox.budget.days[day].limit == max(@daily_limit, run.outbox.budget.days[day].spent)
+    }
   }
 
 spec fn count_until(updates: [Update], minute: Int) -> Int {
@@ -43,11 +51,12 @@ spec fn count_until(updates: [Update], minute: Int) -> Int {
 pub fn Week.new(take city: City, daily_limit: Size) -> Week {
   proved require are_in_order(city.updates)
     and every update in city.updates { update.created_at > 0 }
-  claim every run in result.runs {
+  claim result.daily_limit == daily_limit and every run in result.runs {
     every day in run.outbox.budget.days { day.limit == daily_limit }
   }
 
   Week {
+    daily_limit,
     watch: Watch(city.customers.map(customer => customer.carrier)),
     runs: Strategy.all.map(strategy => Run(strategy, city, daily_limit)),
     city: Frozen.of(city),
@@ -108,6 +117,7 @@ pub fn Week.end_outage(edit self, index: Size) {
 
 // Every strategy gets the same budget, so that they can still be compared.
 pub fn Week.set_daily_limit(edit self, limit: Size) {
+  claim @daily_limit == limit
   claim every i, run in old @runs {
     every day, was in run.outbox.budget.days {
       @runs[i].outbox.budget.days[day].limit
@@ -116,6 +126,7 @@ pub fn Week.set_daily_limit(edit self, limit: Size) {
   }
 
   for edit run in @runs { run.set_daily_limit(limit, @now) }
+  @daily_limit = limit
 }
 
 pub fn Week.text_by_hand(edit self, id: Size) {
