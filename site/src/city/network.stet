@@ -47,6 +47,10 @@ pub spec fn only_gained(before: [Handset], after: [Handset]) -> Bool {
   }
 }
 
+spec fn has_link(receipt: Receipt, links: [Link]) -> Bool {
+  links.get(receipt.shown.update.phone) is some(link) and (link.has_signal or link.has_data)
+}
+
 spec fn is_genuine(packet: Packet, carried: [Send], handsets: [Handset]) -> Bool {
   match packet.cargo {
     :message(send) => carried.has(send)
@@ -54,6 +58,8 @@ spec fn is_genuine(packet: Packet, carried: [Send], handsets: [Handset]) -> Bool
       and packet.due_at > send.at
       and (send.channel == :push or packet.due_at == send.at + 1)
     :receipt(receipt) => is_displayed(receipt.shown, handsets)
+      and packet.phone == receipt.shown.update.phone
+      and packet.due_at > receipt.shown.shown_at
   }
 }
 
@@ -73,11 +79,20 @@ pub fn Network.carry(edit self, send: Send, link: Link) {
 pub fn Network.advance(edit self, links: [Link], now: Minute) -> List<Receipt> {
   proved require now >= @clock and texts_land_fresh(@carried)
   claim @clock == now and @carried == old @carried
-  claim every receipt in result { is_displayed(receipt.shown, @handsets) }
+  claim every receipt in result {
+    is_displayed(receipt.shown, @handsets) and receipt.shown.shown_at < now
+  }
+
+  // No receipt comes back from a phone that's cut off.
+  claim every receipt in result { has_link(receipt, links) }
 
   @clock = proof_only(now)
   var receipts = List<Receipt>()
   for packet in replace(edit @packets, []) {
+    invariant every receipt in receipts {
+      has_link(receipt, links) and receipt.shown.shown_at < now
+    }
+
     link = links[packet.phone]
     if packet.is_due(now) and link.carries(packet.channel) {
       match packet.cargo {

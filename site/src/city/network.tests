@@ -53,6 +53,13 @@ test "a receipt waits for the phone to come back" {
   expect network.advance([online], 900).size == 1
 }
 
+test "a push's receipt needs data, and a text's only a signal" {
+  channel = each(Channel.push, Channel.text)
+  var network = network_carrying(channel, online)
+  _ = network.advance([online], 601)
+  expect network.advance([Link(:data_off, [])], 602).size == if channel == :text { 1 } else { 0 }
+}
+
 test "congestion holds a push up for between a quarter of an hour and two hours" {
   congested = Link(:online, [:congestion])
   var network = network_carrying(:push, congested)

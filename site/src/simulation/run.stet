@@ -44,6 +44,12 @@ spec fn stay_confirmed(before: [Message], after: [Message]) -> Bool {
   }
 }
 
+spec fn is_confirmed(update: Update, messages: [Message]) -> Bool {
+  any message in messages {
+    message.update == update and message.status is :confirmed(_, _)
+  }
+}
+
 pub spec fn has_same_limits(was: Run, run: Run) -> Bool {
   every day, allowance in was.outbox.budget.days {
     run.outbox.budget.days[day].limit == allowance.limit
@@ -64,9 +70,16 @@ pub fn Run.catch_up(edit self, fresh: [Update], links: [Link], now: Minute) {
   proved require are_in_order(@outbox.updates() + fresh)
   claim @outbox.clock == now and @outbox.updates() == (old @outbox).updates() + fresh
 
-  for receipt in @network.advance(links, now) {
+  // No receipt that comes back is ignored.
+  claim every Network.advance returned receipts {
+    every receipt in receipts { is_confirmed(receipt.shown.update, @outbox.messages) }
+  }
+
+  receipts = @network.advance(links, now)
+  for i, receipt in receipts {
     // These invariants spare the prover a long search.
     invariant stay_confirmed(old @outbox.messages, @outbox.messages)
+    invariant every heard in receipts[..i] { is_confirmed(heard.shown.update, @outbox.messages) }
 
     @outbox.confirm(receipt, now)
   }
@@ -75,6 +88,7 @@ pub fn Run.catch_up(edit self, fresh: [Update], links: [Link], now: Minute) {
   for update in fresh {
     invariant @outbox.clock == now and @outbox.sends == old @outbox.sends
     invariant stay_confirmed(old @outbox.messages, @outbox.messages)
+    invariant every heard in receipts { is_confirmed(heard.shown.update, @outbox.messages) }
 
     @outbox.add(update)
   }
@@ -89,6 +103,15 @@ pub fn Run.dispatch(edit self, watch: Watch, demand: Demand, links: [Link], now:
     if old @strategy == :learned and channel == :text {
       outbox.budget.days[day_of(now)].texts_left()
         > demand.reserve_above(outbox.messages[id].update.stage, now)
+    }
+  }
+
+  // Whatever it decides to send is put to the outbox.
+  claim after Strategy.decide(_, message, _, _) returned decision {
+    if decision.channel is some(channel) {
+      any Outbox.send(outbox, id, asked, _) returned _ {
+        asked == channel and outbox.messages.get(id)?.update == message.update
+      }
     }
   }
 
