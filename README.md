@@ -8,13 +8,27 @@ It's written in Stet, whose pages are experimental, and has only been tried in C
     stet prove --thorough
     stet test --thorough --scripts    # needs Chromium
 
+## Questions for the owner
+
+The brief doesn't settle these. The figures are for the first week at ₦600 a day, with its 3,360 updates and 700 texts.
+
+1. **Can your networks be told not to hold a text?** Here a text lands in a minute or is lost, as 87 are. Real networks usually hold one for a phone that's off, and its inbox would then show it late, perhaps after newer news. The rule about order depends on this.
+2. **May a customer get the same news twice?** If a push is shown but its receipt is lost, the console may text it too. That happens 14 times. The simulated phone hides the repeat, which a real inbox wouldn't. Never texting after a push would avoid it, but would give up on pushes that really were lost.
+3. **Should texts stop in a blackout?** The console can't tell one from a data outage. After a lost text it holds back for half an hour, and then tries all that are waiting. In three hours with every network down, it wastes 38 texts, or 120 on a budget of ₦1,800. Trying one at a time would save most of that, but would be slower in a data outage.
+4. **Should the budget be allowed below what's been spent?** Now it is, and the page shows "₦126 of ₦126" with the new budget beneath. It could refuse the cut, or show the day as overspent.
+5. **Does news count if its receipt is lost?** Now it doesn't, so 26 updates that customers saw are listed as replaced or expired.
+6. **Is a false alarm acceptable?** With no outage, a network is called quiet for 8 hours in all, because the phones that are usually on happen to be off. The console may then pay for texts, and doesn't learn that those phones were offline. A higher bar would miss more real outages.
+7. **Should urgent news always be texted when money is plentiful?** The console still waits for a phone that's likely to wake. At ₦1,200 it gets more news through than "Text urgent news" does, but less urgent news: 1,127 against 1,191.
+8. **Should starting over ask first, or keep the outages?** Now it drops them at once, with the texts sent by hand, and so does a reload.
+
 ## Using it
 
 The page opens on Tuesday morning, with a day of habits learned. Pause it, speed it up or skip ahead. Nights go by quickly.
 
 - **Pick a phone** to see its habits, why each update is waiting, and what's really on its screen. You can overrule the console and text it.
 - **Break a network** with a data outage, a blackout or congestion. The console isn't told, and has to notice.
-- **Slide the budget,** and compare the console with three simpler strategies that run on the same week. It doesn't always win: on a larger budget, texting all urgent news gets more of that news through.
+- **Slide the budget,** and compare the console with three simpler strategies that run on the same week. It doesn't always win.
+- **Point at a bar,** or Tab to it, for its counts. The arrows move among the half hours.
 - **Open the message log** to follow any order. "How it works" has the rest, and the keys.
 
 ## The rules, and what's proved
@@ -23,25 +37,27 @@ These are proved of the whole simulated week, for every seed and every strategy,
 
 | Rule | What's proved |
 |-|-|
-| A phone never displays an older update for an order after a newer one. | That, in whatever order messages land. A phone shows only what was sent to it, nothing twice and nothing that has expired, and does show any other update that reaches it. Nothing is wiped from its screen. No text ever lands expired or after newer news, so the app never has to hide one. |
+| A phone never displays an older update for an order after a newer one. | That, in whatever order messages land. A phone shows only what was sent to it, nothing twice and nothing that has expired, and does show any other update that reaches it. Nothing is wiped from its screen. No text ever lands expired, or after newer news is on the screen. One may repeat a push, and is then hidden. |
 | Expired messages are never sent. | Every send is made after its update came in, before it expires and before its order moves on. A waiting message expires in just the minute that its time is up. The outbox refuses a send only if the message has expired or is no longer waiting, or if it's a text that has been sent already, would land too late or can't be paid for. |
-| Text spending never exceeds the budget. | Each day's bill is just what that day's texts cost, and is within its limit. No update is paid for twice. Only setting the budget moves a limit. |
-| A message counts as confirmed only when its receipt comes back. | A confirmed message was sent, then shown on its own customer's phone by that channel, and then heard of. No handler or task confirms one with anything but a receipt that the network returned. A receipt changes no other message, and a confirmed message never changes again. |
+| Text spending never exceeds the budget. | Each day's bill is just what that day's texts cost, and is within its limit. No update is paid for twice. From today on, every strategy's limit is the chosen budget, or what's already been spent if that's more. Only setting the budget moves a limit. |
+| A message counts as confirmed only when its receipt comes back. | A confirmed message was sent, then shown on its own customer's phone by that channel, and then heard of. No handler or task confirms one with anything but a receipt that the network returned. The network returns none from a phone that has no link, and each one that it returns leaves its message confirmed. A receipt changes no other message, and a confirmed message never changes again. |
 | "Arrived while useful" is honest. | Every update that has come in is in the outbox, once. It counts as useful just when its receipt says that it was shown before it expired and before its order moved on, and as a push or a text by that receipt's channel. A tally counts the messages that it's given exactly, and its percentage rounds down. |
 
-It's also proved that a newer update replaces its order's waiting ones and no others, and that the console decides on a text only when that leaves its reserve for more urgent news. Estimating the reserve is only tested.
+It's also proved that a newer update replaces its order's waiting ones and no others, that whatever a strategy decides to send is put to the outbox, and that each text that the console pays for by itself leaves its reserve for more urgent news. Estimating the reserve is only tested, and a text by hand may spend it. A new outage covers just the minutes that were asked for, but what it does to the phones' links is only tested.
 
-**Checked by the compiler,** from package.stet: only city/network.stet can make a phone or get a receipt from one, only simulation/run.stet can make an outbox or confirm a message, only session.stet can set the week's budget, and only the slider's file can call its `set_daily_limit`.
+**Checked by the compiler,** from package.stet and app.stet: only city/network.stet can make a phone or get a receipt from one, only simulation/run.stet can make an outbox or confirm a message, only session.stet's `set_daily_limit` can move the week's budget, and only the slider's file can call that.
 
-**Where the proofs stop.** They say what can't happen, and would allow a network that delivered nothing, or a console that sent nothing or ignored its receipts. They take the price of a text and each stage's lifetime as given. They don't cover a call that panics, and a bad index is caught by a check at run time. Starting over replaces the whole week, bills and all. The claim about handlers relies on Stet's model of a page, which is experimental.
+**Where the proofs stop.** They say what can't happen, and would allow a network that delivered nothing, or a console that never looked at its queue. They take the price of a text and each stage's lifetime as given. They don't cover a call that panics, and a bad index is caught by a check at run time. Starting over replaces the whole week, bills and all. The claim about handlers relies on Stet's model of a page, which is experimental.
 
-**Only tested:** that what the console decides is sent; that messages and receipts get through when there's a link, and not when there's none; that each receipt that comes back is passed on to the outbox; that the budget is the one on the slider; the forecasts; noticing an outage; which messages go into each figure; and all that the page draws. Page tests read the figures, lists and charts back, and compare them with a recount or with answers worked out by hand. One test finds that the console beats the three other strategies over three whole weeks, at ₦600 a day and with no outages.
+**Only tested:** that every waiting update is decided on, the most urgent first; that messages and receipts get through when there's a link, that messages don't when there's none, and that a push's receipt needs data; that the slider passes on its value, and that a new week starts with it; the forecasts; noticing an outage; which messages go into each figure; and all that the page draws. Page tests read the figures, lists and charts back, and compare them with a recount or with answers worked out by hand. One test finds that the console beats the three other strategies over three whole weeks, at ₦600 a day and with no outages.
 
 ## Where the brief was silent
 
 - **The budget is daily,** and doesn't carry over. If you cut it below what today has spent, texts stop, today's limit stays at what was spent, and the new one applies from midnight.
 - **"Useful"** means that a receipt says the update was shown before it expired, and before its order moved on. If the receipt is lost, it doesn't count, even though the customer saw it. A slow receipt still counts when it comes. Percentages leave out waiting updates, and round down.
-- **A forecast** counts the earlier days on which the phone was online between this time and the update's expiry. The console waits if that makes the chance 50% or more.
+- **The most urgent news is decided first** in each minute, and then the oldest. The reserve is for updates that are still to come, and not for those that are already waiting for a phone to wake.
+- **An outage** begins in the minute on the clock, whose messages have already landed, so it first stops those of the next. One that outlasts the week runs to Sunday midnight.
+- **A forecast** counts the earlier days on which the phone was online between this time and the update's expiry. It leaves out a day on which the phone was offline and its network was quiet. The console waits if that makes the chance 50% or more.
 - **A text lands in a minute or not at all,** and is paid for either way. A phone's own inbox can't hide a late text, so a real service would have to ask its networks not to hold them. None is sent in an update's last minute, even by hand, since it would land as the update expires. One that lands in the very minute that its order moves on is shown, and counts as outdated. Pushes can be held and reordered, and the app hides those that are stale.
 - **The network loses 4%** of messages and receipts. Each strategy has its own luck with those, so a gap of a point between two of them means little.
 
@@ -55,4 +71,4 @@ It's also proved that a newer update replaces its order's waiting ones and no ot
 | simulation/ | The week that joins those, the claims that span them, and the tallies |
 | session.stet, views/ | The page's state, and what it draws |
 
-The page uses Stet's look, icons, data_table, dialog, menus, tabs, tooltips and shortcuts. The comparison of strategies isn't a data_table, since it's four bars in a fixed order. There are no toasts, since each action shows its result where it's taken. Stet has no part for charts here, so those are drawn by hand.
+The page uses Stet's look, icons, data_table, dialog, menus, tabs, tooltips, list_keys and shortcuts. The comparison of strategies isn't a data_table, since it's four bars in a fixed order. There are no toasts, since each action shows its result where it's taken. Stet has no part for charts here, so those are drawn by hand.

@@ -31,7 +31,8 @@ pub type Network {
   }
   // Nothing is ever wiped from a screen, so a phone can't forget that it has shown newer news.
   claim every method { only_gained(old @handsets, @handsets) }
-  // A phone's own inbox can't hide a text, and no text ever needs hiding.
+  // A phone's own inbox can't hide a text, and none is ever dropped as stale. One that repeats a
+  // push isn't a drop, and is kept off the screen all the same.
   claim every drop in @drops { drop.channel == :push }
   // What's on its way is a real send, or the receipt for something on a screen.
   claim every packet in @packets { is_genuine(packet, @carried, @handsets) }

@@ -7,7 +7,8 @@ import ./demand { Demand }
 import ./strategy { Facts, patience }
 import ./watch { Watch }
 
-// A text that got no receipt holds back others for this many minutes. Then one is risked again.
+// A text that got no receipt holds back others for this many minutes. Then they're all risked
+// again.
 const hold_back = 30
 const longest_lifetime = Stage.all.map(stage => stage.lifetime).max() else 0
 

@@ -53,7 +53,7 @@ pub fn Strategy.decide(self, message: Message, facts: Facts, now: Minute) -> Dec
     message.texted_at is none and now + 1 < message.update.expires_at()
   }
 
-  // A phone that's awake is never kept waiting.
+  // News that hasn't been sent yet is pushed at once to a phone that's awake.
   claim if facts.is_online and not message.was_sent() { result == :push }
 
   if is_recent(message.pushed_at, now) or is_recent(message.texted_at, now) {
