@@ -14,7 +14,7 @@ The brief doesn't settle these. The figures are for the first week at ₦600 a d
 
 1. **Can your networks be told not to hold a text?** Here a text lands in a minute or is lost, as 87 are. Real networks usually hold one for a phone that's off, and its inbox would then show it late, perhaps after newer news. The rule about order depends on this.
 2. **May a customer get the same news twice?** If a push is shown but its receipt is lost, the console may text it too. That happens 14 times. The simulated phone hides the repeat, which a real inbox wouldn't. Never texting after a push would avoid it, but would give up on pushes that really were lost.
-3. **Should texts stop in a blackout?** The console can't tell one from a data outage. After a lost text it holds back for half an hour, and then tries all that are waiting. In three hours with every network down, it wastes 38 texts, or 120 on a budget of ₦1,800. Trying one at a time would save most of that, but would be slower in a data outage.
+3. **Should texts stop in a blackout?** The console can't tell one from a data outage. After a lost text it holds back for half an hour, and then tries all that are waiting. In three hours with every network down, it wastes 38 texts, or 120 on a budget of ₦1,800. Trying one at a time should save most of that, but would be slower in a data outage.
 4. **Should the budget be allowed below what's been spent?** Now it is, and the page shows "₦126 of ₦126" with the new budget beneath. It could refuse the cut, or show the day as overspent.
 5. **Does news count if its receipt is lost?** Now it doesn't, so 26 updates that customers saw are listed as replaced or expired.
 6. **Is a false alarm acceptable?** With no outage, a network is called quiet for 8 hours in all, because the phones that are usually on happen to be off. The console may then pay for texts, and doesn't learn that those phones were offline. A higher bar would miss more real outages.
