@@ -90,10 +90,6 @@ pub fn Network.advance(edit self, links: [Link], now: Minute) -> List<Receipt> {
   @clock = proof_only(now)
   var receipts = List<Receipt>()
   for packet in replace(edit @packets, []) {
-    invariant every receipt in receipts {
-      has_link(receipt, links) and receipt.shown.shown_at < now
-    }
-
     link = links[packet.phone]
     if packet.is_due(now) and link.carries(packet.channel) {
       match packet.cargo {

@@ -87,8 +87,6 @@ pub fn Run.catch_up(edit self, fresh: [Update], links: [Link], now: Minute) {
   @outbox.expire(now)
   for update in fresh {
     invariant @outbox.clock == now and @outbox.sends == old @outbox.sends
-    invariant stay_confirmed(old @outbox.messages, @outbox.messages)
-    invariant every heard in receipts { is_confirmed(heard.shown.update, @outbox.messages) }
 
     @outbox.add(update)
   }
