@@ -15,7 +15,11 @@ pub fn Budget.new(daily_limit: Size) -> Budget {
   Budget { days: List.filled(days_in_week, Allowance { limit: daily_limit, spent: 0 }) }
 }
 
-pub fn Allowance.texts_left(self) -> Int { (@limit - @spent) / text_price }
+pub fn Allowance.texts_left(self) -> Int {
+  claim @spent + result * text_price <= @limit < @spent + (result + 1) * text_price
+
+  (@limit - @spent) / text_price
+}
 
 pub fn Budget.total_spent(self) -> Int { @days.sum(day => day.spent) }
 
