@@ -59,6 +59,10 @@ It's also proved that a newer update replaces its order's waiting ones and no ot
 - **An outage** begins in the minute on the clock, whose messages have already landed, so it first stops those of the next. One that outlasts the week runs to Sunday midnight.
 - **A forecast** counts the earlier days on which the phone was online between this time and the update's expiry. It leaves out a day on which the phone was offline and its network was quiet. The console waits if that makes the chance 50% or more.
 - **A text lands in a minute or not at all,** and is paid for either way. A phone's own inbox can't hide a late text, so a real service would have to ask its networks not to hold them. None is sent in an update's last minute, even by hand, since it would land as the update expires. One that lands in the very minute that its order moves on is shown, and counts as outdated. Pushes can be held and reordered, and the app hides those that are stale.
+- **A network is heard from** in a minute when one of its phones checks in, or a receipt confirms a message for one of them. A second receipt for the same message confirms nothing, so it doesn't count.
+- **A network is not answering** once three texts have gone to it in the minutes after it was last heard from, whether or not it's called quiet. Each text counts at once. The console then sends it no texts but a trial, once 60 minutes have passed since the last text to it. The trial is the first text that it would otherwise have paid for, so the reserve applies. Texts resume in the very minute that the network is heard from. Pushes, texts by hand and the three other strategies are never held back by this, but a text by hand counts like any other.
+- **A phone's queue gives the next trial** for a text that's held back for that reason. News that the console wouldn't pay for anyway keeps its own reason, since the trial wouldn't go to it.
+- **A text with no receipt** after five minutes holds back others to the same phone, until half an hour after it was sent or until that phone checks in.
 - **The network loses 4%** of messages and receipts. Each strategy has its own luck with those, so a gap of a point between two of them means little.
 
 ## The code

@@ -4,11 +4,11 @@ import ../rules/clock { Minute, day_of }
 import ../rules/outbox { Outbox }
 import ../rules/update { Stage, Update }
 import ./demand { Demand }
+import ./silence { Silences }
 import ./strategy { Facts, patience }
 import ./watch { Watch }
 
-// A text that got no receipt holds back others for this many minutes. Then they're all risked
-// again.
+// A text that got no receipt holds back others to the same phone for this many minutes.
 const hold_back = 30
 const longest_lifetime = Stage.all.map(stage => stage.lifetime).max() else 0
 
@@ -37,19 +37,24 @@ fn lost_texts(outbox: Outbox, now: Minute) -> List<LostText> {
   lost
 }
 
-// The budget isn't kept in the briefing, since each text changes it within the minute.
-pub fn Briefing.facts_for(self, update: Update, watch: Watch, budget: Budget) -> Facts {
+// The budget and the silences aren't kept in the briefing, since each text changes them within the
+// minute.
+pub fn Briefing.facts_for(
+  self,
+  update: Update,
+  watch: Watch,
+  budget: Budget,
+  silences: Silences,
+) -> Facts {
   carrier = watch.carriers[update.phone]
-  is_network_quiet = watch.is_quiet(carrier, @now)
   is_phone_lost = @lost_texts.any(
     text => text.phone == update.phone and not watch.online[text.phone].overlaps(text.sent_at, @now)
   )
-  is_network_lost =
-    is_network_quiet and @lost_texts.any(text => watch.carriers[text.phone] == carrier)
   Facts {
     is_online: watch.is_online(update.phone, @now),
-    is_network_quiet,
-    seems_dead: is_phone_lost or is_network_lost,
+    is_network_quiet: watch.is_quiet(carrier, @now),
+    seems_dead: is_phone_lost,
+    held_until: silences.held_until(carrier, @now),
     forecast: watch.forecast(update, @now),
     texts_left: budget.days[day_of(@now)].texts_left(),
     reserve: @reserves[Int(update.stage)],

@@ -2,7 +2,7 @@ fn news(phone: Size) -> Update {
   Update { order: phone, phone, stage: :arriving, created_at: 1440 + 595 }
 }
 
-test "one lost text holds back a whole network's, but only if that network is quiet" {
+test "one lost text holds back its own phone's and no other, even on a quiet network" {
   is_glo_heard = each(false, true)
   var watch = Watch([:glo, :glo, :glo, :mtn]), outbox = Outbox(60)
   watch.observe([true; 4], 600)
@@ -11,7 +11,8 @@ test "one lost text holds back a whole network's, but only if that network is qu
   watch.observe([false, false, is_glo_heard, false], 1440 + 600)
 
   briefing = Briefing(outbox, Demand(), 1440 + 600)
-  expect briefing.facts_for(news(0), watch, outbox.budget).seems_dead
-  expect briefing.facts_for(news(1), watch, outbox.budget).seems_dead != is_glo_heard
-  expect not briefing.facts_for(news(3), watch, outbox.budget).seems_dead
+  silences = Silences(watch.carriers)
+  expect briefing.facts_for(news(0), watch, outbox.budget, silences).seems_dead
+  expect not briefing.facts_for(news(1), watch, outbox.budget, silences).seems_dead
+  expect not briefing.facts_for(news(3), watch, outbox.budget, silences).seems_dead
 }

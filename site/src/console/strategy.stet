@@ -15,12 +15,14 @@ pub table Strategy | label: Str         | summary: Str {
   push_only        | "Never text"       | "Waits for each phone to wake"
 }
 
-// What the console knows as it decides. `seems_dead` says that a recent text got no receipt, and
-// `reserve` is how many texts more urgent news will need today.
+// What the console knows as it decides. `seems_dead` says that a recent text to this phone got no
+// receipt, `held_until` is the next trial of a network that isn't answering, and `reserve` is how
+// many texts more urgent news will need today.
 pub data Facts {
   is_online: Bool,
   is_network_quiet: Bool,
   seems_dead: Bool,
+  held_until: Int?,
   forecast: Forecast,
   texts_left: Int,
   reserve: Int,
@@ -31,6 +33,7 @@ pub table Decision | channel: Channel? {
   text             | :text
   await_receipt    | none
   await_phone      | none
+  await_trial      | none
   save_budget      | none
   out_of_budget    | none
   unreachable      | none
@@ -89,6 +92,10 @@ fn Strategy.decide_offline(self, message: Message, facts: Facts, now: Minute) ->
 
 fn weigh(facts: Facts) -> Decision {
   if facts.forecast.is_likely() and not facts.is_network_quiet { return :await_phone }
+
+  // News that the reserve rules out wouldn't get the trial, so it isn't said to be waiting for one.
+  can_pay = facts.texts_left > facts.reserve
+  if can_pay and facts.held_until is not none { return :await_trial }
   if facts.seems_dead { return :unreachable }
-  if facts.texts_left > facts.reserve { :text } else { :save_budget }
+  if can_pay { :text } else { :save_budget }
 }

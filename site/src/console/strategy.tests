@@ -4,6 +4,7 @@ const sleeper = Facts {
   is_online: false,
   is_network_quiet: false,
   seems_dead: false,
+  held_until: none,
   forecast: Forecast { minutes: 90, days_online: 1, days: 4 },
   texts_left: 10,
   reserve: 9,
@@ -27,6 +28,17 @@ test "the console keeps its money when it's short, or a text would be lost" {
   expect learned(Facts { ..sleeper, reserve: 10 }) == :save_budget
   expect learned(Facts { ..sleeper, texts_left: 0 }) == :out_of_budget
   expect learned(Facts { ..sleeper, seems_dead: true }) == :unreachable
+}
+
+test "only a text that the console could pay for waits for a trial" {
+  held = Facts { ..sleeper, held_until: 640 }
+  expect learned(held) == :await_trial
+  expect learned(Facts { ..held, seems_dead: true }) == :await_trial
+  expect learned(Facts { ..held, reserve: 10 }) == :save_budget
+  expect learned(Facts { ..held, texts_left: 0 }) == :out_of_budget
+  expect learned(Facts { ..regular, held_until: 640 }) == :await_phone
+  expect Strategy.all.map(it => it.decide(news(:arriving), held, 600))
+    == [:await_trial, :text, :text, :await_phone]
 }
 
 test "a push with no receipt is tried again after five minutes, by text if it's urgent" {

@@ -263,8 +263,9 @@ pub fn Outbox.send(edit self, id: Size, channel: Channel, now: Minute) -> Send? 
 }
 
 // A receipt may be slow, so it also confirms a message that was replaced or expired meanwhile. One
-// that no send on record could have earned is ignored.
-pub fn Outbox.confirm(edit self, receipt: Receipt, now: Minute) {
+// that no send on record could have earned is ignored, and so is a repeat. Returns whether it
+// confirmed a message.
+pub fn Outbox.confirm(edit self, receipt: Receipt, now: Minute) -> Bool {
   proved require now >= @clock
   spec is_earned = follows_a_send(receipt.shown, old @sends) and receipt.shown.shown_at < now
   claim @messages.size == old @messages.size
@@ -283,11 +284,14 @@ pub fn Outbox.confirm(edit self, receipt: Receipt, now: Minute) {
 
   @clock = proof_only(now)
   shown = receipt.shown
-  if shown.shown_at >= now or @sends.last_where(send => send.could_cause(shown)) is none { return }
-  id = @messages.find_last_where(message => message.update == shown.update) else return
-  if @messages[id].status is not :confirmed(_, _) {
-    @messages[id].status = :confirmed(receipt, now)
+  if shown.shown_at >= now or @sends.last_where(send => send.could_cause(shown)) is none {
+    return false
   }
+
+  id = @messages.find_last_where(message => message.update == shown.update) else return false
+  if @messages[id].status is :confirmed(_, _) { return false }
+  @messages[id].status = :confirmed(receipt, now)
+  true
 }
 
 fn Send.could_cause(self, shown: Notification) -> Bool {

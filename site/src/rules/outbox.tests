@@ -55,7 +55,7 @@ test "sending confirms nothing, and a receipt confirms only its own message" {
     _ = outbox.send(order, :text, 600)
   }
 
-  outbox.confirm(receipt_for(news(:packed, order: 0), :text, 601), 604)
+  expect outbox.confirm(receipt_for(news(:packed, order: 0), :text, 601), 604)
   expect outbox.messages.map(it => it.outcome()) == [:by_text, :waiting]
   expect outbox.messages[0].delay() == 1
 }
@@ -66,7 +66,7 @@ test "a slow receipt is judged by when the update was shown" {
   outbox.add(news(:accepted))
   _ = outbox.send(0, :push, 600)
   outbox.add(news(:packed, at: 620))
-  outbox.confirm(receipt_for(news(:accepted), :push, shown_at), 900)
+  expect outbox.confirm(receipt_for(news(:accepted), :push, shown_at), 900)
   expect outbox.messages[0].outcome() == if shown_at == 619 { :by_push } else { :late }
 }
 
@@ -76,8 +76,8 @@ test "a confirmed message is left alone by a second receipt, newer news and its 
   _ = outbox.send(0, :text, 600)
   _ = outbox.send(0, :push, 600)
   receipt = receipt_for(news(:accepted), :text, 601)
-  outbox.confirm(receipt, 602)
-  outbox.confirm(receipt_for(news(:accepted), :push, 603), 604)
+  expect outbox.confirm(receipt, 602)
+  expect not outbox.confirm(receipt_for(news(:accepted), :push, 603), 604)
   outbox.add(news(:packed, at: 620))
   outbox.expire(900)
   expect outbox.messages[0] == Message {
@@ -99,6 +99,6 @@ test "a receipt confirms nothing unless a send on record could have earned it" {
   for order in 0..2 { outbox.add(news(:packed, order: order)) }
   _ = outbox.send(0, :push, 605)
   _ = outbox.send(1, :text, 605)
-  outbox.confirm(receipt_for(news(:packed, order: 0), channel, shown_at), heard_at)
+  expect not outbox.confirm(receipt_for(news(:packed, order: 0), channel, shown_at), heard_at)
   expect outbox.messages.all(it => it.is_waiting())
 }

@@ -4,6 +4,7 @@ import ../city/network { Network, is_displayed, only_gained }
 import ../city/outage { Link }
 import ../console/briefing { Briefing }
 import ../console/demand { Demand }
+import ../console/silence { Silences }
 import ../console/strategy { Strategy }
 import ../console/watch { Watch }
 import ../rules/clock { Minute, day_of }
@@ -15,6 +16,7 @@ pub type Run {
   pub readonly key strategy: Strategy,
   pub readonly outbox: Outbox,
   pub readonly network: Network,
+  pub readonly silences: Silences,
 }
   // The network has carried just what the outbox sent.
   claim @network.carried == @outbox.sends and @network.clock == @outbox.clock
@@ -61,11 +63,12 @@ pub fn Run.new(strategy: Strategy, city: City, daily_limit: Size) -> Run {
     strategy,
     outbox: Outbox(daily_limit),
     network: Network(city.customers.size, city.seed, city.loss_rate),
+    silences: Silences(city.customers.map(customer => customer.carrier)),
   }
 }
 
 // Brings the outbox up to this minute, before anything is decided.
-pub fn Run.catch_up(edit self, fresh: [Update], links: [Link], now: Minute) {
+pub fn Run.catch_up(edit self, fresh: [Update], watch: Watch, links: [Link], now: Minute) {
   proved require now > @outbox.clock and every update in fresh { update.created_at == now }
   proved require are_in_order(@outbox.updates() + fresh)
   claim @outbox.clock == now and @outbox.updates() == (old @outbox).updates() + fresh
@@ -75,13 +78,14 @@ pub fn Run.catch_up(edit self, fresh: [Update], links: [Link], now: Minute) {
     every receipt in receipts { is_confirmed(receipt.shown.update, @outbox.messages) }
   }
 
+  @silences.hear_check_ins(watch, now)
   receipts = @network.advance(links, now)
   for i, receipt in receipts {
     // These invariants spare the prover a long search.
     invariant stay_confirmed(old @outbox.messages, @outbox.messages)
     invariant every heard in receipts[..i] { is_confirmed(heard.shown.update, @outbox.messages) }
 
-    @outbox.confirm(receipt, now)
+    if @outbox.confirm(receipt, now) { @silences.hear_from(receipt.shown.update.phone, now) }
   }
 
   @outbox.expire(now)
@@ -116,7 +120,7 @@ pub fn Run.dispatch(edit self, watch: Watch, demand: Demand, links: [Link], now:
   briefing = Briefing(@outbox, demand, now)
   for id in @outbox.waiting_by_worth() {
     message = @outbox.messages[id]
-    facts = briefing.facts_for(message.update, watch, @outbox.budget)
+    facts = briefing.facts_for(message.update, watch, @outbox.budget, @silences)
     decision = @strategy.decide(message, facts, now)
     if decision.channel is some(channel) { @send(id, channel, links, now) }
   }
@@ -128,6 +132,7 @@ pub fn Run.send(edit self, id: Size, channel: Channel, links: [Link], now: Minut
 
   send = @outbox.send(id, channel, now) else return
   @network.carry(send, links[send.update.phone])
+  if channel == :text { @silences.note_text(send.update.phone, now) }
 }
 
 pub fn Run.set_daily_limit(edit self, limit: Size, now: Minute) {

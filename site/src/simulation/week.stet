@@ -89,7 +89,7 @@ fn Week.step(edit self) {
   for update in fresh { @demand.note(update.stage) }
   prove updates[..count_until(updates, @now)] + fresh == updates[..count_until(updates, now)]
   for edit run in @runs {
-    run.catch_up(fresh, links, now)
+    run.catch_up(fresh, @watch, links, now)
     run.dispatch(@watch, @demand, links, now)
   }
 

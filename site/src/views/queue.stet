@@ -27,8 +27,12 @@ pub view Queue(customer: Customer) {
 view Entry(id: Size, message: Message) {
   live update = message.update
   live briefing = Briefing(session.week.console().outbox, session.week.demand, session.now)
-  live facts =
-    @briefing.facts_for(@update, session.week.watch, session.week.console().outbox.budget)
+  live facts = @briefing.facts_for(
+    @update,
+    session.week.watch,
+    session.week.console().outbox.budget,
+    session.week.console().silences,
+  )
   live decision = Strategy.learned.decide(message, @facts, session.now)
   live replaced = session.messages.last_where(
     it => it.update.order == @update.order and it.replaced_at == @update.created_at
