@@ -1,11 +1,14 @@
 import ../city/city { Carrier, Customer }
 import ../city/outage { Fault }
+import ../city/routine { Diary }
+import ../rules/clock { time_text }
 import ../rules/outbox { Send }
 import ../rules/update { Stage }
 import ./week { Week }
 
 const lagos = City(1)
 const tuesday = 1440
+const noon = tuesday + 720
 
 fn is_text_to(send: Send, carrier: Carrier, week: Week) -> Bool {
   send.channel == :text and week.city.customers[send.update.phone].carrier == carrier
@@ -20,6 +23,105 @@ test "a three-hour blackout costs at most five texts on each network" {
   for carrier in Carrier.all {
     expect 0 < during.count(send => is_text_to(send, carrier, week)) <= 5
   }
+}
+
+// Phones 0 to 6 are on Glo, and 7 is on MTN. Glo's 5 and 6 were online all Monday, and last check
+// in at noon on Tuesday. The others never have data, and the `dead` ones have no signal either.
+// `news` has each update's phone, stage and minutes after noon. Nothing is lost on the way.
+fn quiet_glo(news: [(Size, Stage, Int)], dead: [Size]) -> Week {
+  customers = lagos.customers[..8].map(it => {
+    var diary = Diary.steady(if dead.has(it.phone) { :dead } else { :data_off })
+    if it.phone is 5 | 6 { diary.mark(:online, 0, noon + 5) }
+    Customer { ..it, carrier: if it.phone == 7 { :mtn } else { :glo }, diary }
+  })
+
+  updates = news.map(((phone, stage, after)) => Update {
+    order: phone,
+    phone,
+    stage,
+    created_at: noon + after,
+  })
+
+  var week = Week(City { seed: 1, customers, updates, loss_rate: 0.0 }, 6000)
+  week.run_until(noon)
+  week.start_outage([:glo], :data_down, 600)
+  week
+}
+
+// Each text's phone and time.
+fn texts(run: Run) -> List<Text> {
+  run.outbox.sends
+    .filter(it => it.channel == :text)
+    .map(it => "{it.update.phone} at {time_text(it.at)}")
+}
+
+fn next_trial(week: Week) -> Text? {
+  week.console().silences.held_until(:glo, week.now).map(at => time_text(at))
+}
+
+const unanswered: List<(Size, Stage, Int)> = [
+  (0, :on_the_way, 2), (1, :on_the_way, 8), (2, :on_the_way, 9), (3, :packed, 20),
+]
+
+const first_three: List<Text> = ["0 at 12:02", "1 at 12:08", "2 at 12:09"]
+
+test "three unanswered texts hold back a fourth, but only the console's and only on that network" {
+  var week = quiet_glo(unanswered + [(7, :on_the_way, 21)], dead: [0, 1, 2])
+  week.run_until(noon + 68)
+  expect week.watch.is_quiet(:glo, week.now)
+  expect texts(week.console()) == first_three + ["7 at 12:21"] and next_trial(week) == "13:09"
+  expect texts(week.runs[Int(Strategy.eager)]) == first_three + ["3 at 12:20", "7 at 12:21"]
+}
+
+test "the trial goes to the most urgent news alone, and with no receipt the next is an hour later" {
+  var week = quiet_glo(unanswered + [(4, :arriving, 60)], dead: [0, 1, 2, 4])
+  week.run_until(noon + 128)
+  expect texts(week.console()) == first_three + ["4 at 13:09"] and next_trial(week) == "14:09"
+  week.run_until(noon + 129)
+  expect texts(week.console()) == first_three + ["4 at 13:09", "3 at 14:09"]
+}
+
+test "texts resume in the minute of the trial's receipt" {
+  var week = quiet_glo(unanswered + [(4, :arriving, 60)], dead: [0, 1, 2])
+  week.run_until(noon + 71)
+  expect texts(week.console()) == first_three + ["4 at 13:09", "3 at 13:11"]
+}
+
+test "a text by hand is sent and billed, and puts off the next trial" {
+  var week = quiet_glo(unanswered, dead: [0, 1, 2, 3])
+  week.run_until(noon + 40)
+  week.text_by_hand(3)
+  expect texts(week.console()) == first_three + ["3 at 12:40"] and next_trial(week) == "13:40"
+  expect week.console().outbox.budget.days[1].spent == 24
+}
+
+test "of five updates at once, the three most urgent are texted, and the rest on a receipt" {
+  var week = quiet_glo(
+    [
+      (0, :packed, 2), (1, :on_the_way, 2), (2, :accepted, 2), (3, :arriving, 2),
+      (4, :on_the_way, 2),
+    ],
+    dead: [],
+  )
+  week.run_until(noon + 4)
+  expect texts(week.console())
+    == ["3 at 12:02", "1 at 12:02", "4 at 12:02", "0 at 12:04", "2 at 12:04"]
+}
+
+test "texts in the minute that a network was heard from don't count against it" {
+  var week =
+    quiet_glo(List.filled_by(5, i => (Size(i), Stage.on_the_way, i / 4)), dead: [0, 1, 2, 3, 4])
+  week.run_until(noon + 1)
+  expect texts(week.console())
+    == ["0 at 12:00", "1 at 12:00", "2 at 12:00", "3 at 12:00", "4 at 12:01"]
+}
+
+test "a trial doesn't spend the reserve, and waits for news that may" {
+  var week = quiet_glo(unanswered + [(4, :arriving, 80)], dead: [0, 1, 2, 3, 4])
+  week.run_until(noon + 20)
+  week.set_daily_limit(24)
+  week.run_until(noon + 80)
+  expect texts(week.console()) == first_three + ["4 at 13:20"]
 }
 
 // Eight phones on two networks, with news every three minutes from 08:00 on Tuesday.
@@ -62,6 +164,13 @@ fn expect_a_thrifty_minute(edit week: Week) {
       carrier = week.city.customers[send.update.phone].carrier
       expect model_trial(week, carrier, sends[..i]) is not some(trial) or trial <= week.now
     }
+  }
+
+  // Nor is a network held back for any longer than the model says.
+  for carrier in Carrier.all[..2] {
+    held_until = week.console().silences.held_until(carrier, week.now)
+    trial = model_trial(week, carrier, sends)
+    expect held_until == if trial is some(at) and at > week.now { trial } else { none }
   }
 }
 
