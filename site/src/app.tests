@@ -36,6 +36,13 @@ test "the keys drive the clock, and open the guide" {
   expect tab.texts(css(".clock")) == ["Wednesday 12:01"]
 }
 
+test "the guide gives the rule for a network that isn't answering" {
+  tab = open_tab("/")
+  tab.click("How it works")
+  expect tab.has_text(css("#trials"), "has had 3 texts since its last check-in or receipt")
+  expect tab.has_text(css("#trials"), "one trial 60 minutes after the last text")
+}
+
 test "the keyboard reaches everything that has a tooltip" {
   tab = open_tab("/")
   for label in ["Pause", "Break Glo", "Blackout", "+1 hour"] { tab.click(label) }

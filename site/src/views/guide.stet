@@ -1,5 +1,6 @@
 import icons { Icon }
 import widgets/shortcuts
+import ../console/silence { trial_gap, unanswered_limit }
 import ../rules/budget { text_price }
 import ../rules/clock { span_text }
 import ../rules/update { Stage }
@@ -33,6 +34,12 @@ view Choices() {
       " if the phone is unlikely to wake, its network has gone quiet, or an urgent push gets no receipt."
     </p>
     <p><b>"It keeps money back"</b>" for more urgent news later in the day."</p>
+    <p id="trials">
+      <b>"It stops texting a network"</b>
+      " that is not answering: one that has had {unanswered_limit} texts since its last check-in or receipt. "
+      "It sends one trial {trial_gap} minutes after the last text, and resumes as soon as it hears "
+      "back. You can still text by hand, and that counts too."
+    </p>
   </section>
 }
 

@@ -1,5 +1,5 @@
 import test_tabs { BrowserTab, becomes_true, css, wait }
-import ./helpers { paused_tab, tab_to }
+import ./helpers { paused_tab, tab_to, twin_week }
 
 with test_tabs
 
@@ -53,6 +53,28 @@ test "the lead can't text by hand in an update's last minute, and is told why" {
   tab.press("m")
   expect tab.has_text(css(".queue"), "Too late for a text. It would land as the update expires.")
   expect tab.is_disabled("Text ₦6: order 1095")
+}
+
+test "a text that's held for a silent network gives the next trial, which a text by hand puts off" {
+  var week = twin_week()
+  week.set_daily_limit(1800)
+  week.start_outage([:glo], :blackout, 180)
+  week.run_until(week.now + 60)
+  to_glo =
+    week.console().outbox.sends.filter(it => it.channel == :text and it.update.phone / 12 == 2)
+  expect to_glo.last()?.at == 1440 + 11 * 60 + 2
+
+  tab = paused_tab()
+  tab.type("Daily text budget", "1800")
+  for label in ["Break Glo", "Blackout", "+1 hour"] { tab.click(label) }
+  tab.click(css("#phone-32"))
+  held = "Holding back a text. Its network is not answering. The next trial is at"
+  expect tab.texts(css(".queue .why")) == ["{held} 12:02.", "{held} 12:02."]
+  expect tab.texts(css("#spent .figure")) == ["₦228 of ₦1,800"]
+  tab.click("Text ₦6: order 1121")
+  expect tab.texts(css("#spent .figure")) == ["₦234 of ₦1,800"]
+  expect tab.texts(css(".queue .why"))
+    == ["Sent, but not confirmed. No receipt has come back.", "{held} 13:00."]
 }
 
 fn is_cut_short(tab: BrowserTab) -> Bool {
