@@ -45,6 +45,8 @@ These are proved of the whole simulated week, for every seed and every strategy,
 
 It's also proved that a newer update replaces its order's waiting ones and no others, that whatever a strategy decides to send is put to the outbox, and that each text that the console pays for by itself leaves its reserve for more urgent news. Estimating the reserve is only tested, and a text by hand may spend it. A new outage covers just the minutes that were asked for, but what it does to the phones' links is only tested.
 
+**A network that isn't answering gets at most one text an hour from the console by itself.** That's proved for every text that the console decides on, against the record of all texts to that network, including those by hand. So is when a network counts as heard from, given the console's record of check-ins. Keeping that record is only tested, and so is that trials do go out, and that texts do resume.
+
 **Checked by the compiler,** from package.stet and app.stet: only city/network.stet can make a phone or get a receipt from one, only simulation/run.stet can make an outbox or confirm a message, only session.stet's `set_daily_limit` can move the week's budget, and only the slider's file can call that.
 
 **Where the proofs stop.** They say what can't happen, and would allow a network that delivered nothing, or a console that never looked at its queue. They take the price of a text and each stage's lifetime as given. They don't cover a call that panics, and a bad index is caught by a check at run time. Starting over replaces the whole week, bills and all. The claim about handlers relies on Stet's model of a page, which is experimental.

@@ -1,7 +1,6 @@
 // Counts the texts that a network hasn't answered, so that the console can stop paying for more.
 import ../city/city { Carrier }
 import ../rules/clock { Minute, hour }
-import ./watch { Watch }
 
 // After this many texts a network is not answering, and its trials are `trial_gap` minutes apart.
 pub const unanswered_limit = 3
@@ -12,21 +11,19 @@ pub data Silence { heard_at: Minute = 0, texts: Size = 0, last_text_at: Minute =
 
 // Each strategy has its own, since it gets its own receipts. `carriers` has each phone's network.
 pub type Silences { pub readonly carriers: List<Carrier>, by_carrier: List<Silence> }
+  claim @by_carrier.size == Carrier.all.size
+  claim every method { @carriers == old @carriers }
 
 pub fn Silences.new(take carriers: List<Carrier>) -> Silences {
   Silences { carriers, by_carrier: List.filled(Carrier.all.size, Silence {}) }
 }
 
+pub fn Silences.of(self, carrier: Carrier) -> Silence { @by_carrier[Int(carrier)] }
+
 pub fn Silences.hear_from(edit self, phone: Size, now: Minute) {
   edit silence = @by_carrier[Int(@carriers[phone])]
   silence.heard_at = now
   silence.texts = 0
-}
-
-pub fn Silences.hear_check_ins(edit self, watch: Watch, now: Minute) {
-  for phone in 0..@carriers.size {
-    if watch.is_online(phone, now) { @hear_from(phone, now) }
-  }
 }
 
 pub fn Silences.note_text(edit self, phone: Size, now: Minute) {
@@ -37,7 +34,7 @@ pub fn Silences.note_text(edit self, phone: Size, now: Minute) {
 
 // The time of the next trial, or none if the network may be texted now.
 pub fn Silences.held_until(self, carrier: Carrier, now: Minute) -> Int? {
-  silence = @by_carrier[Int(carrier)]
+  silence = @of(carrier)
   trial_at = silence.last_text_at + trial_gap
   if silence.texts >= unanswered_limit and now < trial_at { trial_at } else { none }
 }

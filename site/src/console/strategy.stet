@@ -51,6 +51,10 @@ pub fn Strategy.decide(self, message: Message, facts: Facts, now: Minute) -> Dec
       }
   }
 
+  // A network that isn't answering gets no text before its trial. A phone that's online has just
+  // answered for it.
+  claim if self == :learned and result == :text { facts.is_online or facts.held_until is none }
+
   // No strategy says that it's paying for a text that's a repeat, or would land too late.
   claim if result == :text {
     message.texted_at is none and now + 1 < message.update.expires_at()

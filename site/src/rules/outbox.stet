@@ -276,6 +276,7 @@ pub fn Outbox.confirm(edit self, receipt: Receipt, now: Minute) -> Bool {
         and @messages[id] == Message { ..was, status: :confirmed(receipt, now) })
   }
 
+  claim result == (@messages != old @messages)
   claim if is_earned {
     any message in @messages {
       message.update == receipt.shown.update and message.status is :confirmed(_, _)

@@ -1,15 +1,16 @@
 // One strategy's attempt at the week, with its own outbox and its own copy of the phones.
-import ../city/city { City }
+import ../city/city { Carrier, City }
 import ../city/network { Network, is_displayed, only_gained }
 import ../city/outage { Link }
 import ../console/briefing { Briefing }
 import ../console/demand { Demand }
-import ../console/silence { Silences }
+import ../console/silence { Silence, Silences }
 import ../console/strategy { Strategy }
 import ../console/watch { Watch }
 import ../rules/clock { Minute, day_of }
+import ../rules/handset { Handset, Receipt }
 import ../rules/message { Message }
-import ../rules/outbox { Outbox }
+import ../rules/outbox { Outbox, Send, follows_a_send }
 import ../rules/update { Channel, Update, are_in_order }
 
 pub type Run {
@@ -21,12 +22,27 @@ pub type Run {
   // The network has carried just what the outbox sent.
   claim @network.carried == @outbox.sends and @network.clock == @outbox.clock
   // Whatever is confirmed is on its own customer's screen, so a spare phone's receipt won't do.
-  claim every message in @outbox.messages {
-    if message.status is :confirmed(receipt, _) { is_displayed(receipt.shown, @network.handsets) }
-  }
+  claim are_displayed(@outbox.messages, @network.handsets)
   // Nothing that has expired is still shown as waiting.
   claim every message in @outbox.messages {
     if message.status == :waiting { @outbox.clock < message.update.expires_at() }
+  }
+  // Every text counts against its network, whoever sent it, until that's next heard from.
+  claim every carrier: Carrier {
+    silence = @silences.of(carrier)
+    silence.heard_at <= @outbox.clock
+      and silence.texts == @outbox.sends.count(
+        it => is_text_to(it, carrier, @silences.carriers) and it.at > silence.heard_at
+      )
+      and every send in @outbox.sends {
+        if is_text_to(send, carrier, @silences.carriers) { send.at <= silence.last_text_at }
+      }
+  }
+  // Only a receipt or a check-in counts as hearing from a network.
+  claim every method except [catch_up, hear_check_ins] {
+    every carrier: Carrier {
+      @silences.of(carrier).heard_at == (old @silences).of(carrier).heard_at
+    }
   }
   // What has happened stands, and only setting the budget moves a limit.
   claim every method { follows(old self, self) }
@@ -35,9 +51,16 @@ pub type Run {
 // No send is struck from the record, no confirmation undone, and nothing wiped from a screen.
 pub spec fn follows(was: Run, run: Run) -> Bool {
   run.strategy == was.strategy
+    and run.silences.carriers == was.silences.carriers
     and every i, send in was.outbox.sends { run.outbox.sends.get(i) == send }
     and stay_confirmed(was.outbox.messages, run.outbox.messages)
     and only_gained(was.network.handsets, run.network.handsets)
+}
+
+spec fn are_displayed(messages: [Message], handsets: [Handset]) -> Bool {
+  every message in messages {
+    if message.status is :confirmed(receipt, _) { is_displayed(receipt.shown, handsets) }
+  }
 }
 
 spec fn stay_confirmed(before: [Message], after: [Message]) -> Bool {
@@ -49,6 +72,29 @@ spec fn stay_confirmed(before: [Message], after: [Message]) -> Bool {
 spec fn is_confirmed(update: Update, messages: [Message]) -> Bool {
   any message in messages {
     message.update == update and message.status is :confirmed(_, _)
+  }
+}
+
+spec fn is_text_to(send: Send, carrier: Carrier, carriers: [Carrier]) -> Bool {
+  send.channel == :text and carriers.get(send.update.phone) == carrier
+}
+
+spec fn has_checked_in(carrier: Carrier, carriers: [Carrier], watch: Watch, now: Minute) -> Bool {
+  any phone in 0..carriers.size {
+    carriers[phone] == carrier and watch.online.get(phone) is some(spells) and spells.has(now)
+  }
+}
+
+spec fn has_receipt(
+  carrier: Carrier,
+  carriers: [Carrier],
+  messages: [Message],
+  now: Minute,
+) -> Bool {
+  any message in messages {
+    carriers.get(message.update.phone) == carrier
+      and message.status is :confirmed(_, heard_at)
+      and heard_at == now
   }
 }
 
@@ -68,7 +114,7 @@ pub fn Run.new(strategy: Strategy, city: City, daily_limit: Size) -> Run {
 }
 
 // Brings the outbox up to this minute, before anything is decided.
-pub fn Run.catch_up(edit self, fresh: [Update], watch: Watch, links: [Link], now: Minute) {
+pub fn Run.catch_up(edit self, fresh: [Update], links: [Link], now: Minute) {
   proved require now > @outbox.clock and every update in fresh { update.created_at == now }
   proved require are_in_order(@outbox.updates() + fresh)
   claim @outbox.clock == now and @outbox.updates() == (old @outbox).updates() + fresh
@@ -78,26 +124,90 @@ pub fn Run.catch_up(edit self, fresh: [Update], watch: Watch, links: [Link], now
     every receipt in receipts { is_confirmed(receipt.shown.update, @outbox.messages) }
   }
 
-  @silences.hear_check_ins(watch, now)
-  receipts = @network.advance(links, now)
-  for i, receipt in receipts {
-    // These invariants spare the prover a long search.
-    invariant stay_confirmed(old @outbox.messages, @outbox.messages)
-    invariant every heard in receipts[..i] { is_confirmed(heard.shown.update, @outbox.messages) }
-
-    if @outbox.confirm(receipt, now) { @silences.hear_from(receipt.shown.update.phone, now) }
+  // A network is heard from if a receipt has just confirmed a message for one of its phones.
+  claim every carrier: Carrier {
+    @silences.of(carrier).heard_at
+      == if has_receipt(carrier, @silences.carriers, @outbox.messages, now) {
+        now
+      } else {
+        (old @silences).of(carrier).heard_at
+      }
   }
 
+  receipts = @network.advance(links, now)
+  prove are_displayed(@outbox.messages, @network.handsets)
+  take_receipts(receipts, edit @outbox, edit @silences, now)
+  prove are_displayed(@outbox.messages, @network.handsets)
   @outbox.expire(now)
   for update in fresh {
     invariant @outbox.clock == now and @outbox.sends == old @outbox.sends
+    invariant are_displayed(@outbox.messages, @network.handsets)
 
     @outbox.add(update)
   }
 }
 
-pub fn Run.dispatch(edit self, watch: Watch, demand: Demand, links: [Link], now: Minute) {
+// A slow receipt counts as hearing from its network in the minute that it comes back.
+fn take_receipts(receipts: [Receipt], edit outbox: Outbox, edit silences: Silences, now: Minute) {
+  proved require now > outbox.clock
+  claim outbox.clock <= now
+    and outbox.sends == old outbox.sends
+    and outbox.budget == old outbox.budget
+  claim outbox.updates() == (old outbox).updates() and silences.carriers == old silences.carriers
+  claim stay_confirmed(old outbox.messages, outbox.messages)
+  claim only_confirms(old outbox.messages, outbox.messages, receipts)
+  claim every receipt in receipts {
+    if follows_a_send(receipt.shown, outbox.sends) and receipt.shown.shown_at < now {
+      is_confirmed(receipt.shown.update, outbox.messages)
+    }
+  }
+
+  claim every carrier: Carrier {
+    was = (old silences).of(carrier)
+    silences.of(carrier)
+      == if has_receipt(carrier, silences.carriers, outbox.messages, now) {
+        Silence { ..was, heard_at: now, texts: 0 }
+      } else {
+        was
+      }
+  }
+
+  for receipt in receipts {
+    if outbox.confirm(receipt, now) { silences.hear_from(receipt.shown.update.phone, now) }
+  }
+}
+
+spec fn only_confirms(before: [Message], after: [Message], receipts: [Receipt]) -> Bool {
+  after.size == before.size and every id, was in before {
+    after[id] == was or after[id].status is :confirmed(receipt, _) and receipts.has(receipt)
+  }
+}
+
+pub fn Run.hear_check_ins(edit self, watch: Watch, now: Minute) {
   proved require now == @outbox.clock
+  claim identical(@outbox, old @outbox)
+  claim every carrier: Carrier {
+    @silences.of(carrier).heard_at
+      == if has_checked_in(carrier, @silences.carriers, watch, now) {
+        now
+      } else {
+        (old @silences).of(carrier).heard_at
+      }
+  }
+
+  for phone in 0..@silences.carriers.size {
+    if watch.is_online(phone, now) { @silences.hear_from(phone, now) }
+  }
+}
+
+pub fn Run.dispatch(edit self, watch: Watch, demand: Demand, links: [Link], now: Minute) {
+  proved require now == @outbox.clock and watch.carriers == @silences.carriers
+  proved require every carrier: Carrier {
+    if has_checked_in(carrier, @silences.carriers, watch, now) {
+      @silences.of(carrier).heard_at == now
+    }
+  }
+
   claim @outbox.clock == now and @outbox.updates() == (old @outbox).updates()
 
   // Whenever the console pays for a text, what's really left still covers more urgent news.
@@ -105,6 +215,19 @@ pub fn Run.dispatch(edit self, watch: Watch, demand: Demand, links: [Link], now:
     if old @strategy == :learned and channel == :text {
       outbox.budget.days[day_of(now)].texts_left()
         > demand.reserve_above(outbox.messages[id].update.stage, now)
+    }
+  }
+
+  // Once three texts have gone unanswered on a network, the console pays for another there only
+  // when it has had none for an hour.
+  claim before Outbox.send(outbox, id, channel, _) {
+    if old @strategy == :learned and channel == :text {
+      carrier = watch.carriers[outbox.messages[id].update.phone]
+      heard_at = (old @silences).of(carrier).heard_at
+      outbox.sends.count(it => is_text_to(it, carrier, watch.carriers) and it.at > heard_at) < 3
+        or every send in outbox.sends {
+          if is_text_to(send, carrier, watch.carriers) { send.at + 60 <= now }
+        }
     }
   }
 

@@ -10,7 +10,7 @@ const lagos = City(1)
 const tuesday = 1440
 const noon = tuesday + 720
 
-fn is_text_to(send: Send, carrier: Carrier, week: Week) -> Bool {
+fn is_text_on(send: Send, carrier: Carrier, week: Week) -> Bool {
   send.channel == :text and week.city.customers[send.update.phone].carrier == carrier
 }
 
@@ -21,7 +21,7 @@ test "a three-hour blackout costs at most five texts on each network" {
   week.run_until(tuesday + 839)
   during = week.console().outbox.sends.filter(send => send.at > tuesday + 660)
   for carrier in Carrier.all {
-    expect 0 < during.count(send => is_text_to(send, carrier, week)) <= 5
+    expect 0 < during.count(send => is_text_on(send, carrier, week)) <= 5
   }
 }
 
@@ -152,7 +152,7 @@ fn model_trial(week: Week, carrier: Carrier, sends: [Send]) -> Int? {
   }
 
   times =
-    sends.filter(send => is_text_to(send, carrier, week) and send.at > heard_at).map(it => it.at)
+    sends.filter(send => is_text_on(send, carrier, week) and send.at > heard_at).map(it => it.at)
   if times.size < 3 { none } else { (try times.max()) + 60 }
 }
 

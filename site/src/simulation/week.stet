@@ -20,6 +20,9 @@ pub type Week {
 }
   // There's a run for each strategy, in the order that they're listed.
   claim @runs.size == Strategy.all.size and every i, run in @runs { Int(run.strategy) == i }
+  // The console knows each phone's network.
+  claim @watch.carriers == @city.customers.map(customer => customer.carrier)
+  claim every run in @runs { run.silences.carriers == @watch.carriers }
   // Every rule is judged by the time on the page's clock, and that never goes back.
   claim every run in @runs { run.outbox.clock == @now }
   claim every method { @now >= old @now }
@@ -89,7 +92,8 @@ fn Week.step(edit self) {
   for update in fresh { @demand.note(update.stage) }
   prove updates[..count_until(updates, @now)] + fresh == updates[..count_until(updates, now)]
   for edit run in @runs {
-    run.catch_up(fresh, @watch, links, now)
+    run.catch_up(fresh, links, now)
+    run.hear_check_ins(@watch, now)
     run.dispatch(@watch, @demand, links, now)
   }
 
