@@ -47,11 +47,13 @@ It's also proved that a newer update replaces its order's waiting ones and no ot
 
 **A network that isn't answering gets at most one text an hour from the console by itself.** That's proved for every text that the console decides on, against the record of all texts to that network, including those by hand. So is when a network counts as heard from, given the console's record of check-ins. Keeping that record is only tested, and so is that trials do go out, and that texts do resume.
 
+**Messages and receipts get through when there's a link,** in every minute of the week. It's proved that each is put on its way unless one random draw loses it, at odds that never change, and that it's then due in a minute unless there's congestion. When it's due and has a link, it lands. Until then it's kept, except for a text that misses its minute. That the draws lose about 4% is only tested.
+
 **Checked by the compiler,** from package.stet and app.stet: only city/network.stet can make a phone or get a receipt from one, only simulation/run.stet can make an outbox or confirm a message, only session.stet's `set_daily_limit` can move the week's budget, and only the slider's file can call that.
 
-**Where the proofs stop.** They say what can't happen, and would allow a network that delivered nothing, or a console that never looked at its queue. They take the price of a text and each stage's lifetime as given. They don't cover a call that panics, and a bad index is caught by a check at run time. Starting over replaces the whole week, bills and all. The claim about handlers relies on Stet's model of a page, which is experimental.
+**Where the proofs stop.** They would allow a console that never looked at its queue. They take the price of a text and each stage's lifetime as given. They don't cover a call that panics, and a bad index is caught by a check at run time. Starting over replaces the whole week, bills and all. The claim about handlers relies on Stet's model of a page, which is experimental.
 
-**Only tested:** that every waiting update is decided on, the most urgent first; that messages and receipts get through when there's a link, that messages don't when there's none, and that a push's receipt needs data; that the slider passes on its value, and that a new week starts with it; the forecasts; noticing an outage; which messages go into each figure; and all that the page draws. Page tests read the figures, lists and charts back, and compare them with a recount or with answers worked out by hand. One test finds that the console beats the three other strategies over three whole weeks, at ₦600 a day and with no outages.
+**Only tested:** that every waiting update is decided on, the most urgent first; that messages don't get through when there's no link, and that a push's receipt needs data; that the slider passes on its value, and that a new week starts with it; the forecasts; noticing an outage; which messages go into each figure; and all that the page draws. Page tests read the figures, lists and charts back, and compare them with a recount or with answers worked out by hand. One test finds that the console beats the three other strategies over three whole weeks, at ₦600 a day and with no outages.
 
 ## Where the brief was silent
 

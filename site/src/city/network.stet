@@ -34,6 +34,17 @@ pub type Network {
   // A phone's own inbox can't hide a text, and none is ever dropped as stale. One that repeats a
   // push isn't a drop, and is kept off the screen all the same.
   claim every drop in @drops { drop.channel == :push }
+  // The odds of a loss are the same all week.
+  claim every method { identical(@loss_rate, old @loss_rate) }
+  // Nothing leaves the network in the call that launched it, and only `advance` takes anything off.
+  claim every method except [launch] {
+    every Network.launch(then, _, _, _, _, _) returned _ {
+      every packet in then.packets { @packets.has(packet) }
+    }
+  }
+  claim every method except [advance] {
+    every packet in old @packets { @packets.has(packet) }
+  }
   // What's on its way is a real send, or the receipt for something on a screen.
   claim every packet in @packets { is_genuine(packet, @carried, @handsets) }
 
@@ -71,6 +82,11 @@ pub fn Network.new(phones: Size, seed: Int, loss_rate: F64) -> Network {
 pub fn Network.carry(edit self, send: Send, link: Link) {
   claim @carried == old @carried + [send]
 
+  // Every send is launched, to its own phone.
+  claim any Network.launch(_, cargo, phone, _, over, at) returned _ {
+    cargo == :message(send) and phone == send.update.phone and over == link and at == send.at
+  }
+
   @carried = proof_only(@carried + [send])
   @launch(:message(send), send.update.phone, send.channel, link, send.at)
 }
@@ -86,6 +102,21 @@ pub fn Network.advance(edit self, links: [Link], now: Minute) -> List<Receipt> {
 
   // No receipt comes back from a phone that's cut off.
   claim every receipt in result { has_link(receipt, links) }
+
+  // Whatever is due lands if it has a link. The rest stays on its way, but for a text that missed
+  // its minute.
+  claim every packet in old @packets {
+    if (packet.due_at == now or packet.due_at < now and packet.can_wait())
+        and links.get(packet.phone) is some(link)
+        and link.carries(packet.channel) {
+      match packet.cargo {
+        :message(send) => any Network.hand_over(_, handed, _, _) returned _ { handed == send }
+        :receipt(receipt) => result.has(receipt)
+      }
+    } else if packet.due_at > now or packet.can_wait() {
+      @packets.has(packet)
+    }
+  }
 
   @clock = proof_only(now)
   var receipts = List<Receipt>()
@@ -112,6 +143,17 @@ fn Network.hand_over(edit self, send: Send, link: Link, now: Minute) {
   proved require now == @clock and texts_land_fresh(@carried) and @carried.has(send)
   proved require now > send.at and (send.channel == :push or now == send.at + 1)
 
+  // The phone gets the message, and any receipt that it gives is sent back.
+  claim any Handset.receive(_, update, channel, at) returned _ {
+    update == send.update and channel == send.channel and at == now
+  }
+
+  claim after Handset.receive returned some(receipt) {
+    any Network.launch(_, cargo, _, channel, over, at) returned _ {
+      cargo == :receipt(receipt) and channel == send.channel and over == link and at == now
+    }
+  }
+
   (update, channel) = (send.update, send.channel)
   if @handsets[update.phone].receive(update, channel, now) is some(receipt) {
     @launch(:receipt(receipt), update.phone, channel, link, now)
@@ -122,6 +164,15 @@ fn Network.hand_over(edit self, send: Send, link: Link, now: Minute) {
 
 fn Network.launch(edit self, cargo: Cargo, phone: Size, channel: Channel, link: Link, now: Minute) {
   proved require is_genuine(Packet { cargo, phone, channel, due_at: now + 1 }, @carried, @handsets)
+
+  // Nothing is lost here but by one draw, at the network's own odds.
+  claim random.Rng.chance.calls.size == 1
+  claim before random.Rng.chance(_, odds) { identical(odds, old @loss_rate) }
+  claim random.Rng.chance returned true
+    or @packets.last() is some(packet)
+      and @packets == old @packets + [packet]
+      and packet == Packet { cargo, phone, channel, due_at: packet.due_at }
+      and packet.due_at <= now + if link.is_congested { 121 } else { 1 }
 
   if @rng.chance(@loss_rate) { return }
   var packet = Packet { cargo, phone, channel, due_at: now + transit_minutes }

@@ -1,5 +1,7 @@
+import ../rules/clock { last_minute }
 import ../rules/outbox { Outbox }
 import ../rules/update { Stage }
+import ./city { City }
 
 const online = Link(:online, [])
 
@@ -14,6 +16,38 @@ test "a message takes a minute to land, and its receipt another to return" {
   var network = network_carrying(each(Channel.push, Channel.text), online)
   expect network.advance([online], 601).is_empty()
   expect network.advance([online], 602).map(receipt => receipt.shown.shown_at) == [601]
+}
+
+fn send_at(now: Minute, channel: Channel) -> Send {
+  var outbox = Outbox(60)
+  outbox.add(Update { order: now, phone: 0, stage: :accepted, created_at: now })
+  outbox.send(0, channel, now) else panic("it should have been sent")
+}
+
+test "a message and its receipt get through in every minute of the week" {
+  channel = each(Channel.push, Channel.text)
+  for now in 0..last_minute {
+    var network = Network(1, 1, 0.0)
+    network.carry(send_at(now, channel), online)
+    _ = network.advance([online], now + 1)
+    expect network.handsets[0].screen.size == 1
+    if now + 2 <= last_minute { expect network.advance([online], now + 2).size == 1 }
+  }
+}
+
+test "the city's network loses about 4% of messages, and of receipts" {
+  channel = each(Channel.push, Channel.text)
+  loss_rate = City(1).loss_rate
+  var shown = 0, heard = 0
+  for now in 0..10_000 {
+    var network = Network(1, now, loss_rate)
+    network.carry(send_at(now, channel), online)
+    _ = network.advance([online], now + 1)
+    shown += network.handsets[0].screen.size
+    heard += network.advance([online], now + 2).size
+  }
+
+  expect 340 <= 10_000 - shown <= 460 and 324 <= shown - heard <= 444
 }
 
 test "a text needs no data" {

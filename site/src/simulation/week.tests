@@ -250,3 +250,22 @@ test "every strategy is honest for a whole week" {
   week.run_until(last_minute)
   for run in week.runs { expect_honest(run) }
 }
+
+fn has_data(update: Update, minutes_later: Int) -> Bool {
+  lagos.customers[update.phone].diary.at(update.created_at + minutes_later) == :online
+}
+
+fn heard_at(message: Message) -> Int? {
+  :confirmed(_, at) = message.status else return none
+  at
+}
+
+test "if nothing is lost, news for a phone with data is confirmed in two minutes, all week" {
+  set_time_limit(120s)
+  var week = Week(City { ..lagos, loss_rate: 0.0 }, 600)
+  week.run_until(last_minute)
+  with_data =
+    week.console().outbox.messages.filter(it => [0, 1, 2].all(later => has_data(it.update, later)))
+  expect with_data.any(it => it.update.created_at > 6 * 1440 + 1200)
+  for message in with_data { expect heard_at(message) == message.update.created_at + 2 }
+}
