@@ -43,7 +43,7 @@ These are proved of the whole simulated week, for every seed and every strategy,
 | A message counts as confirmed only when its receipt comes back. | A confirmed message was sent, then shown on its own customer's phone by that channel, and then heard of. No handler or task confirms one with anything but a receipt that the network returned. The network returns none from a phone that has no link, and each one that it returns leaves its message confirmed. A receipt changes no other message, and a confirmed message never changes again. |
 | "Arrived while useful" is honest. | Every update that has come in is in the outbox, once. It counts as useful just when its receipt says that it was shown before it expired and before its order moved on, and as a push or a text by that receipt's channel. A tally counts the messages that it's given exactly, and its percentage rounds down. |
 
-It's also proved that a newer update replaces its order's waiting ones and no others, that whatever a strategy decides to send is put to the outbox, and that each text that the console pays for by itself leaves its reserve for more urgent news. Estimating the reserve is only tested, and a text by hand may spend it. A new outage covers just the minutes that were asked for, but what it does to the phones' links is only tested.
+It's also proved that a newer update replaces its order's waiting ones and no others, that every strategy decides on every waiting update in every minute, that whatever a strategy decides to send is put to the outbox, and that each text that the console pays for by itself leaves its reserve for more urgent news. Estimating the reserve is only tested, and a text by hand may spend it. A new outage covers just the minutes that were asked for, but what it does to the phones' links is only tested.
 
 **A network that isn't answering gets at most one text an hour from the console by itself.** That's proved for every text that the console decides on, against the record of all texts to that network, including those by hand. So is when a network counts as heard from, given the console's record of check-ins. Keeping that record is only tested, and so is that trials do go out, and that texts do resume.
 
@@ -51,9 +51,9 @@ It's also proved that a newer update replaces its order's waiting ones and no ot
 
 **Checked by the compiler,** from package.stet and app.stet: only city/network.stet can make a phone or get a receipt from one, only simulation/run.stet can make an outbox or confirm a message, only session.stet's `set_daily_limit` can move the week's budget, and only the slider's file can call that.
 
-**Where the proofs stop.** They would allow a console that never looked at its queue. They take the price of a text and each stage's lifetime as given. They don't cover a call that panics, and a bad index is caught by a check at run time. Starting over replaces the whole week, bills and all. The claim about handlers relies on Stet's model of a page, which is experimental.
+**Where the proofs stop.** They would allow a console that always decided against a text. They take the price of a text and each stage's lifetime as given. They don't cover a call that panics, and a bad index is caught by a check at run time. Starting over replaces the whole week, bills and all. The claim about handlers relies on Stet's model of a page, which is experimental.
 
-**Only tested:** that every waiting update is decided on, the most urgent first; that messages don't get through when there's no link, and that a push's receipt needs data; that the slider passes on its value, and that a new week starts with it; the forecasts; noticing an outage; which messages go into each figure; and all that the page draws. Page tests read the figures, lists and charts back, and compare them with a recount or with answers worked out by hand. One test finds that the console beats the three other strategies over three whole weeks, at ₦600 a day and with no outages.
+**Only tested:** that the most urgent news is decided first; that messages don't get through when there's no link, and that a push's receipt needs data; that the slider passes on its value, and that a new week starts with it; the forecasts; noticing an outage; which messages go into each figure; and all that the page draws. Page tests read the figures, lists and charts back, and compare them with a recount or with answers worked out by hand. One test finds that the console beats the three other strategies over three whole weeks, at ₦600 a day and with no outages.
 
 ## Where the brief was silent
 

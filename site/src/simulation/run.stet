@@ -231,6 +231,11 @@ pub fn Run.dispatch(edit self, watch: Watch, demand: Demand, links: [Link], now:
     }
   }
 
+  // Every waiting update is decided on, by this run's strategy.
+  claim every message in old @outbox.messages {
+    if message.status == :waiting { was_decided(message.update, old @strategy, now) }
+  }
+
   // Whatever it decides to send is put to the outbox.
   claim after Strategy.decide(_, message, _, _) returned decision {
     if decision.channel is some(channel) {
@@ -241,11 +246,21 @@ pub fn Run.dispatch(edit self, watch: Watch, demand: Demand, links: [Link], now:
   }
 
   briefing = Briefing(@outbox, demand, now)
-  for id in @outbox.waiting_by_worth() {
+  waiting = @outbox.waiting_by_worth()
+  for i, id in waiting {
+    invariant @outbox.updates() == (old @outbox).updates()
+    invariant every done in waiting[..i] { was_decided((old @outbox).messages[done].update, old @strategy, now) }
+
     message = @outbox.messages[id]
     facts = briefing.facts_for(message.update, watch, @outbox.budget, @silences)
     decision = @strategy.decide(message, facts, now)
     if decision.channel is some(channel) { @send(id, channel, links, now) }
+  }
+}
+
+spec fn was_decided(update: Update, strategy: Strategy, now: Minute) -> Bool {
+  any Strategy.decide(decider, message, _, at) returned _ {
+    decider == strategy and message.update == update and at == now
   }
 }
 

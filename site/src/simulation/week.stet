@@ -78,6 +78,13 @@ pub fn Week.run_until(edit self, minute: Int) {
 fn Week.step(edit self) {
   claim @now == old @now + 1
 
+  // Every strategy goes through its queue in every minute, once that minute's news is in.
+  claim every run in @runs {
+    any Run.dispatch(dispatched, _, _, _, at) returned _ {
+      identical(dispatched, run) and at == @now
+    }
+  }
+
   now = @now + 1
   links = @links_at(now)
   updates = @city.updates

@@ -269,3 +269,39 @@ test "if nothing is lost, news for a phone with data is confirmed in two minutes
   expect with_data.any(it => it.update.created_at > 6 * 1440 + 1200)
   for message in with_data { expect heard_at(message) == message.update.created_at + 2 }
 }
+
+fn expect_pushed_at_once(updates: [Update], run: Run) {
+  prompt = run.outbox.sends.filter(it => it.channel == :push and it.at == it.update.created_at)
+  pushed = Set.of(prompt.map(send => send.update))
+  for update in updates { expect pushed.has(update) }
+}
+
+test "news for a phone that's online is pushed in the minute that it comes in, all week" {
+  set_time_limit(120s)
+  var week = Week(lagos, 600)
+  week.run_until(last_minute)
+  online = lagos.updates.filter(update => has_data(update, 0))
+  expect online.any(update => update.created_at > 6 * 1440 + 1200)
+  for run in week.runs { expect_pushed_at_once(online, run) }
+}
+
+// The city's own weeks have no news at night, or in Sunday's last hours.
+test "news that comes in every minute of the week is pushed at once, and confirmed" {
+  set_time_limit(120s)
+  awake = lagos.customers.map(it => Customer { ..it, diary: Diary.steady(:online) })
+  updates = List.filled_by(last_minute, i => Update {
+    order: i,
+    phone: i % 48,
+    stage: :arriving,
+    created_at: i + 1,
+  })
+
+  var week = Week(City { seed: 1, customers: awake, updates, loss_rate: 0.0 }, 600)
+  week.run_until(last_minute)
+  for run in week.runs {
+    expect_pushed_at_once(updates, run)
+    for message in run.outbox.messages[..updates.size - 2] {
+      expect heard_at(message) == message.update.created_at + 2
+    }
+  }
+}
