@@ -8,19 +8,6 @@ It's written in Stet, whose pages are experimental, and has only been tried in C
     stet prove --thorough
     stet test --thorough --scripts    # needs Chromium
 
-## Questions for the owner
-
-The brief doesn't settle these. The figures are for the first week at ₦600 a day, with its 3,360 updates and 700 texts.
-
-1. **Can your networks be told not to hold a text?** Here a text lands in a minute or is lost, as 87 are. Real networks usually hold one for a phone that's off, and its inbox would then show it late, perhaps after newer news. The rule about order depends on this.
-2. **May a customer get the same news twice?** If a push is shown but its receipt is lost, the console may text it too. That happens 14 times. The simulated phone hides the repeat, which a real inbox wouldn't. Never texting after a push would avoid it, but would give up on pushes that really were lost.
-3. **Should texts stop in a blackout?** The console can't tell one from a data outage. After a lost text it holds back for half an hour, and then tries all that are waiting. In three hours with every network down, it wastes 38 texts, or 120 on a budget of ₦1,800. Trying one at a time should save most of that, but would be slower in a data outage.
-4. **Should the budget be allowed below what's been spent?** Now it is, and the page shows "₦126 of ₦126" with the new budget beneath. It could refuse the cut, or show the day as overspent.
-5. **Does news count if its receipt is lost?** Now it doesn't, so 26 updates that customers saw are listed as replaced or expired.
-6. **Is a false alarm acceptable?** With no outage, a network is called quiet for 8 hours in all, because the phones that are usually on happen to be off. The console may then pay for texts, and doesn't learn that those phones were offline. A higher bar would miss more real outages.
-7. **Should urgent news always be texted when money is plentiful?** The console still waits for a phone that's likely to wake. At ₦1,200 it gets more news through than "Text urgent news" does, but less urgent news: 1,127 against 1,191.
-8. **Should starting over ask first, or keep the outages?** Now it drops them at once, with the texts sent by hand, and so does a reload.
-
 ## Using it
 
 The page opens on Tuesday morning, with a day of habits learned. Pause it, speed it up or skip ahead. Nights go by quickly.
@@ -55,19 +42,23 @@ It's also proved that a newer update replaces its order's waiting ones and no ot
 
 **Only tested:** that the most urgent news is decided first; that messages don't get through when there's no link, and that a push's receipt needs data; that the slider passes on its value, and that a new week starts with it; the forecasts; noticing an outage; which messages go into each figure; and all that the page draws. Page tests read the figures, lists and charts back, and compare them with a recount or with answers worked out by hand. One test finds that the console beats the three other strategies over three whole weeks, at ₦600 a day and with no outages.
 
-## Where the brief was silent
+## The other rules
 
-- **The budget is daily,** and doesn't carry over. If you cut it below what today has spent, texts stop, today's limit stays at what was spent, and the new one applies from midnight.
-- **"Useful"** means that a receipt says the update was shown before it expired, and before its order moved on. If the receipt is lost, it doesn't count, even though the customer saw it. A slow receipt still counts when it comes. Percentages leave out waiting updates, and round down.
+- **The budget is daily,** and doesn't carry over. A cut below today's spending is allowed. Then texts stop, today's limit stays at what was spent, and the new one applies from midnight.
+- **"Useful"** means that a receipt says the update was shown before it expired, and before its order moved on. News whose receipt is lost doesn't count, even though the customer saw it. A slow receipt still counts when it comes. Percentages leave out waiting updates, and round down.
 - **The most urgent news is decided first** in each minute, and then the oldest. The reserve is for updates that are still to come, and not for those that are already waiting for a phone to wake.
 - **An outage** begins in the minute on the clock, whose messages have already landed, so it first stops those of the next. One that outlasts the week runs to Sunday midnight.
 - **A forecast** counts the earlier days on which the phone was online between this time and the update's expiry. It leaves out a day on which the phone was offline and its network was quiet. The console waits if that makes the chance 50% or more.
-- **A text lands in a minute or not at all,** and is paid for either way. A phone's own inbox can't hide a late text, so a real service would have to ask its networks not to hold them. None is sent in an update's last minute, even by hand, since it would land as the update expires. One that lands in the very minute that its order moves on is shown, and counts as outdated. Pushes can be held and reordered, and the app hides those that are stale.
+- **The console waits for a phone that's likely to wake,** even with urgent news and plenty of money, unless its network has gone quiet.
+- **A false "Gone quiet" is acceptable.** A network is called quiet when the phones that are usually on are all off, which can happen with no outage.
+- **A text gets one try, and is never held** by its network. It lands in a minute or not at all, and is paid for either way. A real service needs this of its networks, since a phone's own inbox would show a late text after newer news. None is sent in an update's last minute, even by hand, since it would land as the update expires. One that lands in the very minute that its order moves on is shown, and counts as outdated. Pushes can be held and reordered, and the app hides those that are stale.
+- **A customer may get the same news twice,** if a push is shown, its receipt doesn't come, and the console texts it too. Only the simulated phone hides the repeat. A real inbox wouldn't.
 - **A network is heard from** in a minute when one of its phones checks in, or a receipt confirms a message for one of them. A second receipt for the same message confirms nothing, so it doesn't count.
 - **A network is not answering** once three texts have gone to it in the minutes after it was last heard from, whether or not it's called quiet. Each text counts at once. The console then sends it no texts but a trial, once 60 minutes have passed since the last text to it. The trial is the first text that it would otherwise have paid for, so the reserve applies. Texts resume in the very minute that the network is heard from. Pushes, texts by hand and the three other strategies are never held back by this, but a text by hand counts like any other.
 - **A phone's queue gives the next trial** for a text that's held back for that reason. News that the console wouldn't pay for anyway keeps its own reason, since the trial wouldn't go to it.
 - **A text with no receipt** after five minutes holds back others to the same phone, until half an hour after it was sent or until that phone checks in.
 - **The network loses 4%** of messages and receipts. Each strategy has its own luck with those, so a gap of a point between two of them means little.
+- **Starting over drops the outages and the texts by hand,** without asking.
 
 ## The code
 
