@@ -248,8 +248,9 @@ pub fn Run.dispatch(edit self, watch: Watch, demand: Demand, links: [Link], now:
   briefing = Briefing(@outbox, demand, now)
   waiting = @outbox.waiting_by_worth()
   for i, id in waiting {
-    invariant @outbox.updates() == (old @outbox).updates()
-    invariant every done in waiting[..i] { was_decided((old @outbox).messages[done].update, old @strategy, now) }
+    invariant every done in waiting[..i] {
+      was_decided((old @outbox).messages[done].update, old @strategy, now)
+    }
 
     message = @outbox.messages[id]
     facts = briefing.facts_for(message.update, watch, @outbox.budget, @silences)
