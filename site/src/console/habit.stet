@@ -21,7 +21,11 @@ pub fn Spells.overlaps(self, from: Int, until: Int) -> Bool {
   @all.get(@all.partition_point(spell => spell.until <= from)) is some(next) and next.from < until
 }
 
-pub fn Spells.has(self, minute: Minute) -> Bool { @overlaps(minute, minute + 1) }
+pub fn Spells.has(self, minute: Minute) -> Bool {
+  // Each run asks this of every phone in every minute, and the present needs no search.
+  if @all.last() is some(latest) and minute >= latest.from { return minute < latest.until }
+  @overlaps(minute, minute + 1)
+}
 
 // The phone was online at some point in a window of `minutes`, on `days_online` out of `days`.
 pub data Forecast { minutes: Size, days_online: Size, days: Size } where days_online <= days

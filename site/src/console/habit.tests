@@ -12,6 +12,7 @@ test "spells answer as a plain list of minutes would" (minutes: List<u8>, from: 
   until = Int(from) + extra + 1
   noted = spells(minutes.sorted().map(minute => Minute(minute)))
   expect noted.overlaps(from, until) == minutes.any(minute => from <= minute < until)
+  expect noted.has(Minute(from)) == minutes.has(from)
 }
 
 test "on Monday there's only the guess" {
