@@ -15,6 +15,7 @@ The page opens on Tuesday morning, with a day of habits learned. Pause it, speed
 - **Pick a phone** to see its habits, why each update is waiting, and what's really on its screen. You can overrule the console and text it.
 - **Break a network** with a data outage, a blackout or congestion. The console isn't told, and has to notice.
 - **Slide the budget,** and compare the console with three simpler strategies that run on the same week. It doesn't always win.
+- **Open "Texting rules"** to choose when each stage is texted, and to rehearse the week so far at several budgets before you use them.
 - **Point at a bar,** or Tab to it, for its counts. The arrows move among the half hours.
 - **Open the message log** to follow any order. "How it works" has the rest, and the keys.
 
@@ -49,7 +50,7 @@ It's also proved that a newer update replaces its order's waiting ones and no ot
 - **The most urgent news is decided first** in each minute, and then the oldest. The reserve is for updates that are still to come, and not for those that are already waiting for a phone to wake.
 - **An outage** begins in the minute on the clock, whose messages have already landed, so it first stops those of the next. One that outlasts the week runs to Sunday midnight.
 - **A forecast** counts the earlier days on which the phone was online between this time and the update's expiry. It leaves out a day on which the phone was offline and its network was quiet. The console waits if that makes the chance 50% or more.
-- **The console waits for a phone that's likely to wake,** even with urgent news and plenty of money, unless its network has gone quiet.
+- **The console waits for a phone that's likely to wake,** even with urgent news and plenty of money, unless its network has gone quiet or the stage is set to Always.
 - **A false "Gone quiet" is acceptable.** A network is called quiet when the phones that are usually on are all off, which can happen with no outage.
 - **A text gets one try, and is never held** by its network. It lands in a minute or not at all, and is paid for either way. A real service needs this of its networks, since a phone's own inbox would show a late text after newer news. None is sent in an update's last minute, even by hand, since it would land as the update expires. One that lands in the very minute that its order moves on is shown, and counts as outdated. Pushes can be held and reordered, and the app hides those that are stale.
 - **A customer may get the same news twice,** if a push is shown, its receipt doesn't come, and the console texts it too. Only the simulated phone hides the repeat. A real inbox wouldn't.
@@ -58,7 +59,20 @@ It's also proved that a newer update replaces its order's waiting ones and no ot
 - **A phone's queue gives the next trial** for a text that's held back for that reason. News that the console wouldn't pay for anyway keeps its own reason, since the trial wouldn't go to it.
 - **A text with no receipt** after five minutes holds back others to the same phone, until half an hour after it was sent or until that phone checks in.
 - **The network loses 4%** of messages and receipts. Each strategy has its own luck with those, so a gap of a point between two of them means little.
-- **Starting over drops the outages and the texts by hand,** without asking.
+- **Starting over drops the outages and the texts by hand,** without asking. It keeps the budget and the texting rules, and applies them from Monday.
+- **A phone's screen mentions only what it hid today.**
+- **Picking a phone scrolls to its details** whenever the page is in one column.
+
+## Texting rules and rehearsals
+
+- **Each stage has a rule** for when the console texts an offline phone. It starts as "If unlikely to wake". "Always" ignores the forecast and nothing else. "Never" rules out every text from the console by itself, and the reserve keeps nothing for that stage. Pushes, texts by hand and the three other strategies ignore the rules.
+- **A change applies from the next minute's decisions,** also to updates that are already waiting.
+- **A phone's queue gives Never as the reason** for any update that waits for an offline phone and could still be texted, even if the console would have waited anyway. It gives Always as the reason only for a text that the forecast would have put off.
+- **A rehearsal** runs the console from Monday 00:00 to the clock's time, with the draft and one budget throughout, and without the texts by hand. There's one for each ₦300 up to ₦1,800, and one for the current budget, even if that's ₦0.
+- **A rehearsal has each outage as it really ran.** So it misses the minute in which the outage was started, and includes the minute in which it was ended by hand.
+- **Wasted** is the cost of texts whose update is no longer waiting, and didn't count as in time by text. **Unannounced** is how many orders have reached "Delivered" with neither urgent update counted as in time. A slow receipt can still lower either.
+- **The target** is a whole percent from 1 to 100, with or without its % sign. It marks the cheapest rehearsal whose shown figure for urgent news reaches it, and is forgotten when the table closes.
+- **"Use this"** puts the draft in force and sets that row's budget as the slider does, even while the figures are still being worked out. Closing the table in any other way drops the draft.
 
 ## The code
 
