@@ -2,7 +2,7 @@
 import icons { Icon }
 import ../city/city { Customer }
 import ../city/network { Drop }
-import ../rules/clock { day_and_time }
+import ../rules/clock { day_and_time, day_of }
 import ../rules/handset { Notification }
 import ../session
 import ./marks { channel_icon }
@@ -11,8 +11,9 @@ const most_shown = 4
 
 pub view LockScreen(customer: Customer) {
   live screen = session.week.console().network.handsets[customer.phone].screen
-  live last_drop =
-    session.week.console().network.drops.last_where(drop => drop.update.phone == customer.phone)
+  live last_drop = session.week.console().network.drops.last_where(
+    drop => drop.update.phone == customer.phone and day_of(drop.at) == day_of(session.now)
+  )
 
   <div class="lock-screen">
     <h3>"On {customer.name}'s screen"</h3>

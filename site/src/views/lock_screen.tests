@@ -29,12 +29,20 @@ test "a drop says why it happened" {
     == "Mon 12:30: hid “Packed”, which expired on its way."
 }
 
-test "a phone mentions only what it hid itself" with test_tabs {
+test "a phone mentions only what it hid itself, and only today" with test_tabs {
   tab = paused_tab()
-  drops = twin_week().console().network.drops
-  for phone in 18..24 {
+  var week = twin_week()
+  expect week.console().network.drops.map(drop => (drop.update.phone, drop.at)) == [(22, 920)]
+  expect tab.is_visible("On Funke's screen") and tab.count(css(".dropped")) == 0
+
+  for label in ["Break Airtel", "Congestion", "+1 hour", "+1 hour", "+1 hour"] { tab.click(label) }
+  week.start_outage([:airtel], :congestion, 180)
+  week.run_until(week.now + 180)
+  todays = week.console().network.drops.filter(drop => drop.at >= 1440)
+  expect todays.any(drop => 12 <= drop.update.phone < 24)
+  for phone in 12..24 {
     tab.click(css("#phone-{phone}"))
-    own = drops.last_where(drop => drop.update.phone == phone)
+    own = todays.last_where(drop => drop.update.phone == phone)
     expect tab.texts(css(".dropped")).first() == own.map(drop => describe(drop))
   }
 }
