@@ -7,14 +7,14 @@ import ./marks { channel_icon, stage_icon, state_icon }
 // A screen stays lit for this many minutes after an update lands on it.
 const glow_minutes = 4
 
-// This is the style sheet's 70rem, in pixels.
-const widest_single_column = 1120
+// This is the style sheet's own test, so the two agree at any size of text.
+const has_two_columns = "(width > 70rem)"
 
 fn inspect(phone: Size) {
   session.select_phone(phone)
 
   // On a narrow screen, the inspector is below the wall and out of sight.
-  if Window.size().0 <= widest_single_column { Window.scroll_to("inspector") }
+  if not Window.matches_media(has_two_columns) { Window.scroll_to("inspector") }
 }
 
 // `pile` has the messages that are waiting for this phone.

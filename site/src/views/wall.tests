@@ -1,4 +1,4 @@
-import test_tabs { css }
+import test_tabs { css, wait }
 import ./helpers { paused_tab, twin_week }
 
 with test_tabs
@@ -26,4 +26,15 @@ test "picking a phone names its owner and its state" {
   tab.click("Fatima: Battery dead, 2 waiting")
   expect tab.has_text(css("#inspector h2"), "Fatima in ")
   expect tab.texts(css("#inspector .badge")) == ["Battery dead"]
+}
+
+test "picking a phone brings its details to the top of a narrow screen, and leaves a wide one alone" {
+  tab = paused_tab()
+  width = each(390, 1120, 1121)
+  tab.resize(width, 700)
+  top = tab.bounding_box(css("#inspector")).y
+  tab.click(css("#phone-3"))
+  wait(2s)
+  expect top > 100.0
+  expect (tab.bounding_box(css("#inspector")).y - if width > 1120 { top } else { 0.0 }).abs() < 1.0
 }
