@@ -6,6 +6,7 @@ import ../rules/update { Stage, Update }
 import ./demand { Demand }
 import ./silence { Silences }
 import ./strategy { Facts, patience }
+import ./texting { TextingRules }
 import ./watch { Watch }
 
 // A text that got no receipt holds back others to the same phone for this many minutes.
@@ -14,12 +15,18 @@ const longest_lifetime = Stage.all.map(stage => stage.lifetime).max() else 0
 
 data LostText { phone: Size, sent_at: Minute }
 
-pub type Briefing { now: Minute, reserves: List<Int>, lost_texts: List<LostText> }
+pub type Briefing {
+  now: Minute,
+  rules: TextingRules,
+  reserves: List<Int>,
+  lost_texts: List<LostText>,
+}
 
-pub fn Briefing.new(outbox: Outbox, demand: Demand, now: Minute) -> Briefing {
+pub fn Briefing.new(outbox: Outbox, demand: Demand, rules: TextingRules, now: Minute) -> Briefing {
   Briefing {
     now,
-    reserves: Stage.all.map(stage => demand.reserve_above(stage, now)),
+    rules,
+    reserves: Stage.all.map(stage => demand.reserve_above(stage, rules, now)),
     lost_texts: lost_texts(outbox, now),
   }
 }
@@ -58,5 +65,6 @@ pub fn Briefing.facts_for(
     forecast: watch.forecast(update, @now),
     texts_left: budget.days[day_of(@now)].texts_left(),
     reserve: @reserves[Int(update.stage)],
+    rule: @rules.of(update.stage),
   }
 }

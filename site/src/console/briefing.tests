@@ -10,7 +10,7 @@ test "one lost text holds back its own phone's and no other, even on a quiet net
   _ = outbox.send(0, :text, 1440 + 595)
   watch.observe([false, false, is_glo_heard, false], 1440 + 600)
 
-  briefing = Briefing(outbox, Demand(), 1440 + 600)
+  briefing = Briefing(outbox, Demand(), TextingRules(), 1440 + 600)
   silences = Silences(watch.carriers)
   expect briefing.facts_for(news(0), watch, outbox.budget, silences).seems_dead
   expect not briefing.facts_for(news(1), watch, outbox.budget, silences).seems_dead

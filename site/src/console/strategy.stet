@@ -3,6 +3,7 @@ import ../rules/clock { Minute }
 import ../rules/message { Message }
 import ../rules/update { Channel }
 import ./habit { Forecast }
+import ./texting { TextingRule }
 
 // How many minutes to wait for a receipt before trying again.
 pub const patience = 5
@@ -16,8 +17,8 @@ pub table Strategy | label: Str         | summary: Str {
 }
 
 // What the console knows as it decides. `seems_dead` says that a recent text to this phone got no
-// receipt, `held_until` is the next trial of a network that isn't answering, and `reserve` is how
-// many texts more urgent news will need today.
+// receipt, `held_until` is the next trial of a network that isn't answering, `reserve` is how many
+// texts more urgent news will need today, and `rule` is the lead's for this update's stage.
 pub data Facts {
   is_online: Bool,
   is_network_quiet: Bool,
@@ -26,6 +27,7 @@ pub data Facts {
   forecast: Forecast,
   texts_left: Int,
   reserve: Int,
+  rule: TextingRule,
 }
 
 pub table Decision | channel: Channel? {
@@ -34,6 +36,7 @@ pub table Decision | channel: Channel? {
   await_receipt    | none
   await_phone      | none
   await_trial      | none
+  ruled_out        | none
   save_budget      | none
   out_of_budget    | none
   unreachable      | none
@@ -41,13 +44,14 @@ pub table Decision | channel: Channel? {
 }
 
 pub fn Strategy.decide(self, message: Message, facts: Facts, now: Minute) -> Decision {
-  // Money isn't spent where a free push is likely to do, or taken from more urgent news.
+  // Money isn't spent where a free push is likely to do, unless the lead has asked for that. Nor is
+  // it taken from more urgent news.
   claim if self == :learned and result == :text {
     facts.texts_left > facts.reserve
       and if facts.is_online {
         message.pushed_at is not none
       } else {
-        facts.is_network_quiet or facts.forecast.percent() < 50
+        facts.rule == :always or facts.is_network_quiet or facts.forecast.percent() < 50
       }
   }
 
@@ -78,6 +82,7 @@ fn is_push_stuck(message: Message, facts: Facts, now: Minute) -> Bool {
   message.pushed_at is not none
     and message.is_textable(now)
     and message.update.stage.is_urgent()
+    and facts.rule != :never_text
     and facts.texts_left > facts.reserve
 }
 
@@ -85,6 +90,7 @@ fn Strategy.decide_offline(self, message: Message, facts: Facts, now: Minute) ->
   if message.texted_at is not none { return :await_receipt }
   if not message.update.has_time_for_text(now) { return :too_late }
   wanted: Decision = match self {
+    :learned if facts.rule == :never_text => return :ruled_out
     :learned => weigh(facts)
     :urgent_only if message.update.stage.is_urgent() => :text
     :eager => :text
@@ -94,8 +100,11 @@ fn Strategy.decide_offline(self, message: Message, facts: Facts, now: Minute) ->
   if wanted != :await_phone and facts.texts_left == 0 { :out_of_budget } else { wanted }
 }
 
+// Whether an offline phone will probably wake in time for a free push.
+pub fn Facts.is_push_likely(self) -> Bool { @forecast.is_likely() and not @is_network_quiet }
+
 fn weigh(facts: Facts) -> Decision {
-  if facts.forecast.is_likely() and not facts.is_network_quiet { return :await_phone }
+  if facts.rule != :always and facts.is_push_likely() { return :await_phone }
 
   // News that the reserve rules out wouldn't get the trial, so it isn't said to be waiting for one.
   can_pay = facts.texts_left > facts.reserve

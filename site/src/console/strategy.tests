@@ -8,6 +8,7 @@ const sleeper = Facts {
   forecast: Forecast { minutes: 90, days_online: 1, days: 4 },
   texts_left: 10,
   reserve: 9,
+  rule: :if_unlikely,
 }
 
 const regular = Facts { ..sleeper, forecast: Forecast { minutes: 90, days_online: 3, days: 4 } }
@@ -63,4 +64,26 @@ test "in an update's last minute, a stuck push is pushed again, and a sleeper is
   expect [623, 624].map(now => Strategy.learned.decide(stuck, awake, now)) == [:text, :push]
   expect [623, 624].map(now => Strategy.learned.decide(news(:arriving), sleeper, now))
     == [:text, :too_late]
+}
+
+test "Always ignores the forecast, but not the money, the hold-backs or the last minute" {
+  keen = Facts { ..regular, rule: :always }
+  expect learned(keen) == :text
+  expect learned(Facts { ..keen, reserve: 10 }) == :save_budget
+  expect learned(Facts { ..keen, texts_left: 0 }) == :out_of_budget
+  expect learned(Facts { ..keen, seems_dead: true }) == :unreachable
+  expect learned(Facts { ..keen, held_until: 640 }) == :await_trial
+  expect Strategy.learned.decide(news(:arriving), keen, 624) == :too_late
+  expect learned(Facts { ..keen, is_online: true }) == :push
+}
+
+test "Never is the reason whatever else holds, and a stuck push is only pushed again" {
+  barred = Facts { ..each(sleeper, regular), rule: :never_text }
+  expect learned(barred) == :ruled_out
+  expect learned(Facts { ..barred, is_network_quiet: true }) == :ruled_out
+  expect learned(Facts { ..barred, held_until: 640 }) == :ruled_out
+  expect learned(Facts { ..barred, texts_left: 0 }) == :ruled_out
+
+  stuck = Message { ..news(:arriving), pushed_at: 600 }
+  expect Strategy.learned.decide(stuck, Facts { ..barred, is_online: true }, 605) == :push
 }

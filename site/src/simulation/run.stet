@@ -6,6 +6,7 @@ import ../console/briefing { Briefing }
 import ../console/demand { Demand }
 import ../console/silence { Silence, Silences }
 import ../console/strategy { Strategy }
+import ../console/texting { TextingRules }
 import ../console/watch { Watch }
 import ../rules/clock { Minute, day_of }
 import ../rules/handset { Handset, Receipt }
@@ -200,7 +201,14 @@ pub fn Run.hear_check_ins(edit self, watch: Watch, now: Minute) {
   }
 }
 
-pub fn Run.dispatch(edit self, watch: Watch, demand: Demand, links: [Link], now: Minute) {
+pub fn Run.dispatch(
+  edit self,
+  watch: Watch,
+  demand: Demand,
+  rules: TextingRules,
+  links: [Link],
+  now: Minute,
+) {
   proved require now == @outbox.clock and watch.carriers == @silences.carriers
   proved require every carrier: Carrier {
     if has_checked_in(carrier, @silences.carriers, watch, now) {
@@ -214,7 +222,7 @@ pub fn Run.dispatch(edit self, watch: Watch, demand: Demand, links: [Link], now:
   claim before Outbox.send(outbox, id, channel, _) {
     if old @strategy == :learned and channel == :text {
       outbox.budget.days[day_of(now)].texts_left()
-        > demand.reserve_above(outbox.messages[id].update.stage, now)
+        > demand.reserve_above(outbox.messages[id].update.stage, rules, now)
     }
   }
 
@@ -245,7 +253,7 @@ pub fn Run.dispatch(edit self, watch: Watch, demand: Demand, links: [Link], now:
     }
   }
 
-  briefing = Briefing(@outbox, demand, now)
+  briefing = Briefing(@outbox, demand, rules, now)
   waiting = @outbox.waiting_by_worth()
   for i, id in waiting {
     invariant every done in waiting[..i] {

@@ -1,6 +1,8 @@
 import ../city/city { Carrier, Customer }
 import ../city/outage { Fault }
 import ../city/routine { Diary }
+import ../console/helpers { rules_of, rules_with }
+import ../console/texting { TextingRule }
 import ../rules/clock { time_text }
 import ../rules/outbox { Send }
 import ../rules/update { Stage }
@@ -124,6 +126,14 @@ test "a trial doesn't spend the reserve, and waits for news that may" {
   expect texts(week.console()) == first_three + ["4 at 13:20"]
 }
 
+test "a stage that's set to Never gets no text on a quiet network, not even a trial" {
+  var week = quiet_glo(unanswered + [(4, :arriving, 60)], dead: [0, 1, 2])
+  week.set_rules(rules_with(:never_text, [:arriving]))
+  week.run_until(noon + 128)
+  expect week.watch.is_quiet(:glo, week.now)
+  expect texts(week.console()) == first_three + ["3 at 13:09"]
+}
+
 // Eight phones on two networks, with news every three minutes from 08:00 on Tuesday.
 fn busy_tuesday(daily_limit: Size) -> Week {
   customers = lagos.customers[..8].map(it => Customer { ..it, carrier: Carrier.all[it.phone % 2] })
@@ -161,6 +171,7 @@ fn expect_a_thrifty_minute(edit week: Week) {
   sends = week.console().outbox.sends
   for i, send in sends {
     if send.at == week.now and send.channel == :text {
+      expect week.rules.of(send.update.stage) != :never_text
       carrier = week.city.customers[send.update.phone].carrier
       expect model_trial(week, carrier, sends[..i]) is not some(trial) or trial <= week.now
     }
@@ -174,7 +185,12 @@ fn expect_a_thrifty_minute(edit week: Week) {
   }
 }
 
-type Meddling = outage(Fault, is_everywhere: Bool) | end_outages | text_by_hand(u8)
+type Meddling =
+  | outage(Fault, is_everywhere: Bool)
+  | end_outages
+  | text_by_hand(u8)
+  | rules([TextingRule; 5])
+
 type Pause = Int where 0 <= it <= 130
 
 test "whatever the lead does, a network that isn't answering gets a text an hour at most" (
@@ -188,6 +204,7 @@ test "whatever the lead does, a network that isn't answering gets a text an hour
       :outage(fault, is_everywhere) =>
         week.start_outage(if is_everywhere { Carrier.all } else { [:mtn] }, fault, 180)
       :end_outages => for index in 0..week.outages.size { week.end_outage(index) }
+      :rules(chosen) => week.set_rules(rules_of(chosen))
       :text_by_hand(phone) => for id in week.console().outbox.waiting_for(phone % 8) {
         week.text_by_hand(id)
       }

@@ -3,6 +3,7 @@ import ../city/city { Carrier, City }
 import ../city/outage { Fault, Link, Outage, faults_on }
 import ../console/demand { Demand }
 import ../console/strategy { Strategy }
+import ../console/texting { TextingRules }
 import ../console/watch { Watch }
 import ../rules/clock { Minute, day_length, days_in_week, last_minute }
 import ../rules/message { Message }
@@ -13,6 +14,7 @@ pub type Week {
   pub readonly city: Frozen<City>,
   pub readonly now: Minute = 0,
   pub readonly daily_limit: Size,
+  pub readonly rules: TextingRules,
   pub readonly outages: List<Outage> = [],
   pub readonly watch: Watch,
   pub readonly demand: Demand = Demand(),
@@ -51,7 +53,11 @@ spec fn count_until(updates: [Update], minute: Int) -> Int {
   updates.partition_point(it => it.created_at <= minute)
 }
 
-pub fn Week.new(take city: City, daily_limit: Size) -> Week {
+pub fn Week.new(
+  take city: City,
+  daily_limit: Size,
+  take rules: TextingRules = TextingRules(),
+) -> Week {
   proved require are_in_order(city.updates)
     and every update in city.updates { update.created_at > 0 }
   claim result.daily_limit == daily_limit and every run in result.runs {
@@ -60,6 +66,7 @@ pub fn Week.new(take city: City, daily_limit: Size) -> Week {
 
   Week {
     daily_limit,
+    rules,
     watch: Watch(city.customers.map(customer => customer.carrier)),
     runs: Strategy.all.map(strategy => Run(strategy, city, daily_limit)),
     city: Frozen.of(city),
@@ -80,7 +87,7 @@ fn Week.step(edit self) {
 
   // Every strategy goes through its queue in every minute, once that minute's news is in.
   claim every run in @runs {
-    any Run.dispatch(dispatched, _, _, _, at) returned _ {
+    any Run.dispatch(dispatched, _, _, _, _, at) returned _ {
       identical(dispatched, run) and at == @now
     }
   }
@@ -101,7 +108,7 @@ fn Week.step(edit self) {
   for edit run in @runs {
     run.catch_up(fresh, links, now)
     run.hear_check_ins(@watch, now)
-    run.dispatch(@watch, @demand, links, now)
+    run.dispatch(@watch, @demand, @rules, links, now)
   }
 
   @now = now
@@ -139,6 +146,9 @@ pub fn Week.set_daily_limit(edit self, limit: Size) {
   for edit run in @runs { run.set_daily_limit(limit, @now) }
   @daily_limit = limit
 }
+
+// This minute's decisions have been made, so the rules apply from the next.
+pub fn Week.set_rules(edit self, take rules: TextingRules) { @rules = rules }
 
 pub fn Week.text_by_hand(edit self, id: Size) {
   links = @links_at(@now)

@@ -1,5 +1,7 @@
 import ../city/city { Customer }
 import ../city/routine { Diary }
+import ../console/helpers { rules_of, rules_with }
+import ../console/texting { TextingRule }
 import ../rules/update { Stage, Update }
 import ./tally { Tally, urgent_tally }
 
@@ -96,6 +98,7 @@ type Meddling =
   | outage(Carrier?, Fault, u8)
   | end_outages
   | limit(u8)
+  | rules([TextingRule; 5])
   | text_everyone
 
 fn meddle(edit week: Week, meddling: Meddling) {
@@ -105,6 +108,7 @@ fn meddle(edit week: Week, meddling: Meddling) {
       week.start_outage(Carrier.all.filter(it => only is none or only == it), fault, minutes)
     :end_outages => for index in 0..week.outages.size { week.end_outage(index) }
     :limit(naira) => week.set_daily_limit(naira)
+    :rules(chosen) => week.set_rules(rules_of(chosen))
     :text_everyone => for id in 0..week.console().outbox.messages.size { week.text_by_hand(id) }
   }
 }
@@ -303,5 +307,42 @@ test "news that comes in every minute of the week is pushed at once, and confirm
     for message in run.outbox.messages[..updates.size - 2] {
       expect heard_at(message) == message.update.created_at + 2
     }
+  }
+}
+
+const tuesday_at_11 = 1440 + 660
+
+test "Always sends nothing in the minute that it's set, and texts waiting news in the next" {
+  (rule, delay) = each((TextingRule.always, 1), (TextingRule.if_unlikely, 5))
+  var week = Week(lagos, 600)
+  week.run_until(tuesday_at_11)
+  sends = week.console().outbox.sends
+  week.set_rules(rules_with(rule, [:on_the_way]))
+  week.set_daily_limit(600)
+  expect week.console().outbox.sends == sends
+  week.run_until(tuesday_at_11 + 10)
+  funkes = week.console().outbox.messages.last_where(it => it.update.order == 1118)
+  expect funkes?.update.stage == :on_the_way and funkes?.texted_at == tuesday_at_11 + delay
+}
+
+test "with every stage set to Never, the only text is by hand, and the other strategies carry on" {
+  set_time_limit(120s)
+  var week = Week(lagos, 600)
+  week.run_until(tuesday_at_11)
+  week.start_outage(Carrier.all, :data_down, 180)
+  var unchanged = copy week
+  sent = week.console().outbox.sends.size
+  week.set_rules(rules_with(:never_text, Stage.all))
+  id = week.console().outbox.messages.find_last_where(it => it.update.order == 1118)
+  week.text_by_hand(id else panic("Funke's order should be there"))
+  week.run_until(last_minute)
+  unchanged.run_until(last_minute)
+
+  texts = week.console().outbox.sends[sent..].filter(it => it.channel == :text)
+  expect texts.map(it => (it.update.order, it.at)) == [(1118, tuesday_at_11)]
+  expect week.console().outbox.budget.total_spent() == 726 + 6
+  for i in 1..4 {
+    expect week.runs[i].outbox.sends == unchanged.runs[i].outbox.sends
+    expect week.runs[i].outbox.messages == unchanged.runs[i].outbox.messages
   }
 }

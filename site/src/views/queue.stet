@@ -26,7 +26,8 @@ pub view Queue(customer: Customer) {
 
 view Entry(id: Size, message: Message) {
   live update = message.update
-  live briefing = Briefing(session.week.console().outbox, session.week.demand, session.now)
+  live briefing =
+    Briefing(session.week.console().outbox, session.week.demand, session.week.rules, session.now)
   live facts = @briefing.facts_for(
     @update,
     session.week.watch,

@@ -9,6 +9,7 @@ pub table headline(decision: Decision) -> Str {
   :await_receipt => "Sent, but not confirmed."
   :await_phone   => "Waiting for it to wake."
   :await_trial   => "Holding back a text."
+  :ruled_out     => "Not texting."
   :save_budget   => "Saving the money."
   :out_of_budget => "No money for a text."
   :unreachable   => "Holding back a text."
@@ -20,6 +21,8 @@ pub fn reason(decision: Decision, facts: Facts) -> Text {
     :push => "The phone is online, so it's free."
     :text if facts.is_online => "The push has had no receipt."
     :text if facts.is_network_quiet => "Its network has gone quiet."
+    :text if facts.is_push_likely() => "Your rule for this stage is {facts.rule.label}."
+    :ruled_out => "Your rule for this stage is {facts.rule.label}."
     :text | :await_phone => odds(facts.forecast)
     :await_receipt => "No receipt has come back."
     :await_trial => {
