@@ -1,0 +1,45 @@
+import ../city/city { City }
+import ../rules/handset { Handset }
+import ../rules/update { Channel, Stage, Update }
+import ./week { Week }
+
+fn news(order: Size, stage: Stage) -> Message {
+  Message { update: Update { order, phone: 0, stage, created_at: 10 } }
+}
+
+fn confirmed(take message: Message, channel: Channel) -> Message {
+  var handset = Handset()
+  receipt = handset.receive(message.update, channel, 20) else panic("it should have been shown")
+  Message { ..message, status: :confirmed(receipt, 21) }
+}
+
+const texted = Message { ..news(1, :packed), texted_at: 19 }
+
+test wasted_cost {
+  [texted]                                  => 0
+  [confirmed(texted, :text)]                => 0
+  [Message { ..news(1, :packed), status: :expired }] => 0
+  [confirmed(texted, :push)]                => 6
+  [confirmed(Message { ..texted, replaced_at: 20 }, :text)] => 6
+  [Message { ..texted, status: :replaced }] => 6
+  [Message { ..texted, status: :expired }]  => 6
+}
+
+test "an order is announced by either urgent update, if that's its own and in time" {
+  delivered = news(1, :delivered)
+  late = confirmed(Message { ..news(1, :arriving), replaced_at: 15 }, :text)
+  expect count_unannounced([news(1, :arriving)]) == 0
+  expect count_unannounced([confirmed(news(1, :on_the_way), :push), late, delivered]) == 0
+  expect count_unannounced([confirmed(news(1, :arriving), :text), delivered]) == 0
+  expect count_unannounced([late, delivered]) == 1
+  expect count_unannounced([confirmed(news(2, :arriving), :text), delivered]) == 1
+  expect count_unannounced([confirmed(news(1, :packed), :push), confirmed(delivered, :push)]) == 1
+}
+
+test "week 1 has the ticket's figures on Tuesday at 11:00" {
+  var week = Week(City(1), 600)
+  week.run_until(1440 + 660)
+  card = Scorecard(week.console().outbox)
+  expect card.all.percent_useful() == 58 and card.urgent.percent_useful() == 78
+  expect (card.spent, card.wasted, card.unannounced) == (726, 108, 10)
+}
