@@ -1,4 +1,4 @@
-import ../rules/clock { Minute }
+import ../rules/clock { Minute, last_minute }
 import ../rules/update { Channel }
 import ./city { Carrier }
 import ./routine { PhoneState }
@@ -10,11 +10,20 @@ pub table Fault | label: Str   | effect: Str {
 }
 
 // It's in force from the minute `from`, up to but not including `until`.
-pub data Outage { carriers: List<Carrier>, fault: Fault, from: Minute, until: Int }
+pub data Outage { carriers: List<Carrier>, fault: Fault, from: Minute, until: Int, was_ended_early: Bool = false }
 
 pub fn Outage.covers(self, minute: Int) -> Bool { @from <= minute < @until }
 
 pub fn Outage.minutes(self) -> Int { @until - @from }
+
+// The lead acts once a minute's messages have landed. So an outage misses those of the minute in
+// which she starts it, and has already stopped those of the minute in which she ends it.
+pub fn Outage.as_it_ran(self) -> Outage {
+  require @from < last_minute
+
+  until = if @was_ended_early { @until + 1 } else { @until }
+  Outage { carriers: @carriers, fault: @fault, from: @from + 1, until }
+}
 
 pub fn Outage.title(self) -> Text {
   if @carriers.size == Carrier.all.size { return "{@fault.label} on all networks" }

@@ -19,9 +19,13 @@ pub type Week {
   pub readonly watch: Watch,
   pub readonly demand: Demand = Demand(),
   pub readonly runs: List<Run>,
+  pub readonly texts_by_hand: Size = 0,
+  is_rehearsal: Bool = false,
 }
-  // There's a run for each strategy, in the order that they're listed.
-  claim @runs.size == Strategy.all.size and every i, run in @runs { Int(run.strategy) == i }
+  // There's a run for each strategy, in the order that they're listed. A rehearsal has only the
+  // console's.
+  claim @runs.size == if @is_rehearsal { 1 } else { Strategy.all.size }
+  claim every i, run in @runs { Int(run.strategy) == i }
   // The console knows each phone's network.
   claim @watch.carriers == @city.customers.map(customer => customer.carrier)
   claim every run in @runs { run.silences.carriers == @watch.carriers }
@@ -70,6 +74,24 @@ pub fn Week.new(
     watch: Watch(city.customers.map(customer => customer.carrier)),
     runs: Strategy.all.map(strategy => Run(strategy, city, daily_limit)),
     city: Frozen.of(city),
+  }
+}
+
+// A week whose outages are all laid down before it starts.
+pub fn Week.for_rehearsal(
+  city: Frozen<City>,
+  take outages: List<Outage>,
+  daily_limit: Size,
+  take rules: TextingRules,
+) -> Week {
+  Week {
+    city,
+    daily_limit,
+    rules,
+    outages,
+    watch: Watch(city.customers.map(customer => customer.carrier)),
+    runs: [Run(:learned, city, daily_limit)],
+    is_rehearsal: true,
   }
 }
 
@@ -130,7 +152,11 @@ pub fn Week.start_outage(edit self, take carriers: List<Carrier>, fault: Fault, 
 }
 
 pub fn Week.end_outage(edit self, index: Size) {
-  @outages[index].until = min(@outages[index].until, @now)
+  edit outage = @outages[index]
+  if @now < outage.until {
+    outage.until = @now
+    outage.was_ended_early = true
+  }
 }
 
 // Every strategy gets the same budget, so that they can still be compared.
@@ -152,7 +178,9 @@ pub fn Week.set_rules(edit self, take rules: TextingRules) { @rules = rules }
 
 pub fn Week.text_by_hand(edit self, id: Size) {
   links = @links_at(@now)
+  sent = @console().outbox.sends.size
   @runs[Int(Strategy.learned)].send(id, :text, links, @now)
+  if @console().outbox.sends.size > sent { @texts_by_hand += 1 }
 }
 
 // The page's main figure is honest. A message counts as useful just when a receipt says that it was
