@@ -69,6 +69,12 @@ test "the page fits a phone, a tablet and a small laptop" {
   }
 }
 
+test "the top bar is one row on a laptop" {
+  tab = open_tab("/")
+  tab.resize(1265, 800)
+  expect tab.bounding_box("Pause").y < tab.bounding_box("Texting rules").y + 10.0
+}
+
 test "random use never breaks the page" {
   set_time_limit(120s)
   tab = open_tab("/")

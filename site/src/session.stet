@@ -22,6 +22,7 @@ pub table Speed | label: Str | beat: Duration | minutes: Int {
 
 // The clock holds still while one of these is being read.
 pub table Overlay | title: Str {
+  rules           | "Texting rules"
   log             | "Message log"
   guide           | "How it works"
 }

@@ -10,7 +10,13 @@ pub table Fault | label: Str   | effect: Str {
 }
 
 // It's in force from the minute `from`, up to but not including `until`.
-pub data Outage { carriers: List<Carrier>, fault: Fault, from: Minute, until: Int, was_ended_early: Bool = false }
+pub data Outage {
+  carriers: List<Carrier>,
+  fault: Fault,
+  from: Minute,
+  until: Int,
+  was_ended_early: Bool = false,
+}
 
 pub fn Outage.covers(self, minute: Int) -> Bool { @from <= minute < @until }
 

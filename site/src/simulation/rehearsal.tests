@@ -2,7 +2,6 @@ import ../city/city { Carrier }
 import ../city/outage { Fault }
 import ../console/helpers { rules_of }
 import ../console/texting { TextingRule }
-import ./scorecard { Scorecard }
 
 const lagos = City(1)
 
@@ -92,4 +91,11 @@ test "with the real rules and budget, a rehearsal is the real week, whatever its
   }
 
   expect_the_same_again(week)
+}
+
+test limits_to_rehearse {
+  600  => [300, 600, 900, 1200, 1500, 1800]
+  1800 => [300, 600, 900, 1200, 1500, 1800]
+  420  => [300, 420, 600, 900, 1200, 1500, 1800]
+  0    => [0, 300, 600, 900, 1200, 1500, 1800]
 }

@@ -1,8 +1,9 @@
 // Page tests run a twin of the page's week, and count up its raw records without the page's
 // tallies.
-import test_tabs { BrowserTab, open_tab }
+import test_tabs { BrowserTab, css, open_tab, wait }
 import ../city/city { City }
 import ../rules/message { Message }
+import ../rules/update { Stage }
 import ../simulation/week { Week }
 
 pub fn paused_tab() -> BrowserTab {
@@ -43,4 +44,20 @@ pub fn percent_useful(messages: [Message], week: Week) -> Int {
 
 pub fn urgent_ones(messages: [Message]) -> List<Message> {
   messages.filter(it => it.update.stage is :on_the_way | :arriving)
+}
+
+pub fn skip_to_sunday_midnight(tab: BrowserTab) {
+  for _ in 0..6 { tab.click("+1 day") }
+}
+
+// The figures in a row of "Texting rules", once the rehearsals have been worked out.
+pub fn row_figures(tab: BrowserTab, title: Str) -> Text {
+  wait(1s)
+  row = tab.texts(css("dialog tbody b")).find(title) else panic("there's no row for {title}")
+  tab.texts(css("dialog tbody .figure"))[5 * row..5 * row + 5].join(" ")
+}
+
+// `rules` has a rule's label for each stage, from "Order accepted" to "Delivered".
+pub fn draft(tab: BrowserTab, rules: [Str]) {
+  for i, stage in Stage.all { tab.type(stage.label, rules[i]) }
 }

@@ -3,6 +3,7 @@ import widgets/dialog
 import ../session { Overlay }
 import ./guide { Guide }
 import ./message_log { MessageLog }
+import ./rules_draft { RulesDraft }
 
 pub view OverlayDialog(overlay: Overlay) {
   <dialog.Dialog
@@ -17,6 +18,7 @@ pub view OverlayDialog(overlay: Overlay) {
       </button>
     </header>
     match overlay {
+      :rules => <RulesDraft/>
       :log => <MessageLog/>
       :guide => <Guide/>
     }

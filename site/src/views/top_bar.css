@@ -2,7 +2,7 @@ header {
   display: flex;
   flex-wrap: wrap;
   align-items: center;
-  gap: 0.5rem 1rem;
+  gap: 0.5rem 0.75rem;
   padding: 0.6rem var(--gutter);
   border-bottom: 1px solid var(--border);
   background: var(--background);
@@ -13,6 +13,7 @@ header {
 }
 
 .links { display: flex; margin-inline-end: auto; }
+.links button { padding-inline: 0.35rem; }
 h1 { font-size: 1.2rem; }
 hgroup p { margin: 0; font-size: 0.8rem; }
 

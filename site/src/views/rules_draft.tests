@@ -1,0 +1,92 @@
+import test_tabs { css, open_tab, wait }
+import ./helpers { draft, paused_tab, row_figures, skip_to_sunday_midnight }
+
+with test_tabs
+
+const opening_figures = "58% 78% ₦726 ₦108 10"
+const titles = css("dialog tbody b")
+
+test "the table opens with the real week, and a rehearsal at each budget, while the clock holds" {
+  tab = open_tab("/")
+  tab.click("Texting rules")
+  expect Stage.all.all(stage => tab.value(stage.label) == "if_unlikely")
+  expect tab.texts(titles) == [
+    "What happened", "₦300 a day", "₦600 a day", "₦900 a day", "₦1,200 a day", "₦1,500 a day",
+    "₦1,800 a day",
+  ]
+  expect tab.texts(css("tr:has(.mine) b")) == ["₦600 a day"]
+  expect row_figures(tab, "What happened") == opening_figures
+  expect row_figures(tab, "₦600 a day") == opening_figures
+  expect row_figures(tab, "₦900 a day") == "64% 85% ₦1,098 ₦216 7"
+  expect tab.has_text(css("#rehearsal-status"), "from Mon 00:00 to Tue 11:00")
+  expect tab.texts(css(".clock")) == ["Tuesday 11:00"]
+}
+
+test "a draft changes only the rehearsals, and Escape drops it" {
+  set_time_limit(120s)
+  tab = paused_tab()
+  tab.click("Texting rules")
+  draft(tab, ["Never", "Never", "Never", "Always", "Never"])
+  for title in ["₦600 a day", "₦900 a day", "₦1,800 a day"] {
+    expect row_figures(tab, title) == "56% 71% ₦486 ₦84 11"
+  }
+
+  expect row_figures(tab, "What happened") == opening_figures
+  tab.press("escape")
+  skip_to_sunday_midnight(tab)
+  tab.click("Texting rules")
+  expect Stage.all.all(stage => tab.value(stage.label) == "if_unlikely")
+  expect row_figures(tab, "What happened") == "57% 76% ₦4,200 ₦726 65"
+  expect row_figures(tab, "₦600 a day") == "57% 76% ₦4,200 ₦726 65"
+}
+
+test "no row shows an earlier draft's figures, even if that's still being worked out" {
+  tab = paused_tab()
+  tab.click("Texting rules")
+  expect row_figures(tab, "₦600 a day") == opening_figures
+  rehearsed = css("dialog tbody tr:not(:first-child) .figure")
+  tab.type("On the way", "Always")
+  expect tab.texts(rehearsed) == List.filled(30, "…") and tab.is_visible("Rehearsing…")
+
+  // A worker's job takes 10 ms here, so the first draft's are due before the second's.
+  wait(6ms)
+  draft(tab, ["Never", "Never", "Never", "Always", "Never"])
+  wait(6ms)
+  expect tab.texts(rehearsed) == List.filled(30, "…")
+  expect row_figures(tab, "₦600 a day") == "56% 71% ₦486 ₦84 11"
+}
+
+test "a rehearsal has the outages as they ran, even one that was ended by hand" {
+  tab = paused_tab()
+  for label in ["Break all networks", "Blackout"] { tab.click(label) }
+  is_ended = each(false, true)
+  if is_ended {
+    for label in ["+1 hour", "End Blackout on all networks"] { tab.click(label) }
+  }
+
+  for label in ["+1 day", "Texting rules"] { tab.click(label) }
+  happened = row_figures(tab, "What happened")
+  expect row_figures(tab, "₦600 a day") == happened
+  expect (happened == "51% 71% ₦1,326 ₦264 25") == not is_ended
+}
+
+test "the table says when its rehearsals leave out a text by hand" {
+  tab = paused_tab()
+  tab.click("Texting rules")
+  expect tab.count(css("#left-out")) == 0
+  for label in ["Close", "Text ₦6: order 1118", "Texting rules"] { tab.click(label) }
+  expect tab.texts(css("#left-out")) == ["The rehearsals leave out your 1 text by hand."]
+  expect row_figures(tab, "What happened") == "58% 78% ₦732 ₦108 10"
+  expect row_figures(tab, "₦600 a day") == opening_figures
+}
+
+test "a budget between the usual ones gets a rehearsal of its own" {
+  tab = paused_tab()
+  tab.type("Daily text budget", "420")
+  tab.click("Texting rules")
+  expect tab.texts(titles)[..4] == ["What happened", "₦300 a day", "₦420 a day", "₦600 a day"]
+  expect tab.count(titles) == 8 and tab.texts(css("tr:has(.mine) b")) == ["₦420 a day"]
+  rehearsed = row_figures(tab, "₦420 a day")
+  for label in ["Close", "Start over", "Replay this week", "Texting rules"] { tab.click(label) }
+  expect row_figures(tab, "What happened") == rehearsed and rehearsed != opening_figures
+}
