@@ -14,8 +14,12 @@ limits site
   only site/src/simulation/run may use site/src/city/network.Network.new
   only site/src/simulation/run may use site/src/city/network.Network.advance
 
-  // Only the slider sets the budget.
+  // Only the slider and "Use this" set the budget.
   only site/src/session may use site/src/simulation/week.Week.set_daily_limit
-  only site/src/views/figures may use site/src/session.set_daily_limit
+  only site/src/views/figures, site/src/views/rules_draft may use site/src/session.set_daily_limit
+
+  // Only "Use this" sets the texting rules.
+  only site/src/session may use site/src/simulation/week.Week.set_rules
+  only site/src/views/rules_draft may use site/src/session.set_rules
 
 ui site/

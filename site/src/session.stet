@@ -1,6 +1,7 @@
 // The page's state, and all the ways to change it.
 import ./city/city { Carrier, City, closing_time, opening_time }
 import ./city/outage { Fault }
+import ./console/texting { TextingRules }
 import ./rules/clock { day_length, hour }
 import ./simulation/week { Week }
 
@@ -27,7 +28,7 @@ pub table Overlay | title: Str {
   guide           | "How it works"
 }
 
-pub var week = open_week(1, starting_limit)
+pub var week = open_week(1, starting_limit, TextingRules())
 pub var speed = Speed.slow
 pub var selected_phone: Size = opening_phone
 pub var restarts = 0
@@ -40,8 +41,8 @@ pub live daily_limit = @week.daily_limit
 pub live messages = @week.console().outbox.messages
 pub live is_playing = not @is_paused and not @week.is_over()
 
-fn open_week(seed: Int, limit: Size) -> Week {
-  var opened = Week(City(seed), limit)
+fn open_week(seed: Int, limit: Size, rules: TextingRules) -> Week {
+  var opened = Week(City(seed), limit, rules)
   opened.run_until(opening_minute)
   opened
 }
@@ -77,6 +78,8 @@ pub fn select_phone(phone: Size) { @selected_phone = phone }
 
 pub fn set_daily_limit(limit: Size) { @week.set_daily_limit(limit) }
 
+pub fn set_rules(rules: TextingRules) { @week.set_rules(rules) }
+
 pub fn skip_ahead(minutes: Int) { @week.run_until(@now + minutes) }
 
 pub fn text_by_hand(id: Size) { @week.text_by_hand(id) }
@@ -92,6 +95,6 @@ pub fn replay_week() { start_over(@city.seed) }
 pub fn start_another_week() { start_over(@city.seed + 1) }
 
 fn start_over(seed: Int) {
-  @week = open_week(seed, @daily_limit)
+  @week = open_week(seed, @daily_limit, @week.rules)
   @restarts += 1
 }

@@ -61,3 +61,9 @@ pub fn row_figures(tab: BrowserTab, title: Str) -> Text {
 pub fn draft(tab: BrowserTab, rules: [Str]) {
   for i, stage in Stage.all { tab.type(stage.label, rules[i]) }
 }
+
+pub fn use_rules(tab: BrowserTab, rules: [Str], budget: Str = "₦600") {
+  tab.click("Texting rules")
+  draft(tab, rules)
+  tab.click("Use this: {budget} a day")
+}

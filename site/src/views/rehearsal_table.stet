@@ -33,8 +33,9 @@ fn ScoreRow.new(daily_limit: Size?, card: Scorecard?) -> ScoreRow {
   }
 }
 
-// A budget that isn't among `rehearsals` keeps its row, with no figures yet.
-pub view RehearsalTable(rehearsals: List<Rehearsal>) {
+// A budget that isn't among `rehearsals` keeps its row, with no figures yet. `on.use` is sent the
+// chosen row's budget.
+pub view RehearsalTable(rehearsals: List<Rehearsal>, on.use: Size) {
   live happened = ScoreRow(none, Scorecard(session.week.console().outbox))
   live rows = [@happened] + limits_to_rehearse(session.daily_limit)
     .map(limit => ScoreRow(limit, rehearsals.first_where(it => it.daily_limit == limit)?.card))
@@ -45,6 +46,7 @@ pub view RehearsalTable(rehearsals: List<Rehearsal>) {
     column("spent", "Spent", sortable: false, numeric: true),
     column("wasted", "Wasted", sortable: false, numeric: true),
     column("unannounced", "Unannounced", sortable: false, numeric: true),
+    data_table.actions_column("Put in force", width: 104),
   ]
   live table = data_table.table(@rows, row => row.title, @columns)
 
@@ -52,6 +54,9 @@ pub view RehearsalTable(rehearsals: List<Rehearsal>) {
     view cell(row, field) {
       match field {
         "title" => <Title row={row}/>
+        "actions" => if row.daily_limit is some(limit) {
+          <button class="small" aria-label="Use this: {row.title}" on.click={on.use(limit)}>"Use this"</button>
+        }
         else => <span class="figure">{@table.cell_text(row, field)}</span>
       }
     }

@@ -26,6 +26,12 @@ pub view RulesDraft() {
     @tried = Tried { draft: rules, rehearsals: await rehearse_all(rules) }
   }
 
+  fn put_in_force(daily_limit: Size) {
+    session.set_rules(@draft)
+    session.set_daily_limit(daily_limit)
+    session.close_overlay()
+  }
+
   <div class="draft">
     <fieldset>
       <legend>"When should the console text an offline phone?"</legend>
@@ -54,7 +60,7 @@ pub view RulesDraft() {
         "The rehearsals leave out your {session.week.texts_by_hand.with_noun("text", "texts")} by hand."
       </p>
     }
-    <RehearsalTable rehearsals={@rehearsals else []}/>
+    <RehearsalTable rehearsals={@rehearsals else []} on.use={put_in_force(value)}/>
   </div>
 }
 

@@ -1,5 +1,5 @@
 import test_tabs { css, open_tab, wait }
-import ./helpers { draft, paused_tab, row_figures, skip_to_sunday_midnight }
+import ./helpers { draft, paused_tab, row_figures, skip_to_sunday_midnight, tab_to, use_rules }
 
 with test_tabs
 
@@ -89,4 +89,61 @@ test "a budget between the usual ones gets a rehearsal of its own" {
   rehearsed = row_figures(tab, "₦420 a day")
   for label in ["Close", "Start over", "Replay this week", "Texting rules"] { tab.click(label) }
   expect row_figures(tab, "What happened") == rehearsed and rehearsed != opening_figures
+}
+
+test "a rehearsal that's put in force and replayed is what happens" {
+  set_time_limit(120s)
+  tab = paused_tab()
+  skip_to_sunday_midnight(tab)
+  tab.click("Texting rules")
+  draft(tab, ["Never", "Never", "Always", "Always", "Never"])
+  expect row_figures(tab, "₦900 a day") == "62% 88% ₦6,246 ₦1,068 35"
+  tab.click("Use this: ₦900 a day")
+  tab.click("Replay this week")
+  skip_to_sunday_midnight(tab)
+  tab.click("Texting rules")
+  expect row_figures(tab, "What happened") == "62% 88% ₦6,246 ₦1,068 35"
+  expect tab.texts(css("tr:has(.mine) b")) == ["₦900 a day"]
+}
+
+test "another week keeps the rules too, from Monday on" {
+  tab = paused_tab()
+  use_rules(tab, ["Never"; 5])
+  for label in ["Start over", "Try another week"] { tab.click(label) }
+  expect tab.texts(css("#strategy-learned dd")) == tab.texts(css("#strategy-push_only dd"))
+}
+
+test "using a budget below today's spending stops texts until midnight, as the slider does" {
+  tab = paused_tab()
+  for _ in 0..4 { tab.click("+1 hour") }
+  spent = tab.texts(css("#spent .figure"))[0].cut(' ').0
+  for label in ["Texting rules", "Use this: ₦300 a day"] { tab.click(label) }
+  expect tab.count(css("dialog")) == 0 and tab.value("Daily text budget") == "300"
+  for _ in 0..8 { tab.click("+1 hour") }
+  expect spent != "₦300" and tab.texts(css("#spent .figure")) == ["{spent} of {spent}"]
+  tab.click("+1 hour")
+  expect tab.texts(css("#spent .figure")) == ["₦0 of ₦300"]
+}
+
+test "closing the table leaves the rules and the budget alone" {
+  tab = paused_tab()
+  tab.click("Texting rules")
+  draft(tab, ["Never"; 5])
+  for label in ["Close", "Texting rules"] { tab.click(label) }
+  expect Stage.all.all(stage => tab.value(stage.label) == "if_unlikely")
+  expect tab.value("Daily text budget") == "600"
+}
+
+test "the keyboard can draft a rule and use it, and keeps its place as the figures come in" {
+  tab = paused_tab()
+  tab_to(tab, "Texting rules")
+  tab.press("enter")
+  tab_to(tab, "Packed")
+  tab.press("down")
+  tab_to(tab, "Use this: ₦900 a day")
+  wait(1s)
+  tab.press("enter")
+  expect tab.is_focused("Texting rules") and tab.value("Daily text budget") == "900"
+  tab.press("enter")
+  expect tab.value("Packed") == "always"
 }
