@@ -1,4 +1,6 @@
 // The console beside the simpler strategies that have been run on the same week.
+import ../console/texting { TextingRule, TextingRules }
+import ../rules/update { Stage }
 import ../session
 import ../simulation/run { Run }
 import ../simulation/tally { Tally, urgent_tally }
@@ -25,7 +27,12 @@ view Standing(run: Run) {
   <li id="strategy-{run.strategy.name}">
     <div>
       <h3>{run.strategy.label}</h3>
-      <p class="hint">{run.strategy.summary}</p>
+      <p class="hint">
+        {run.strategy.summary}
+        if run.strategy == :learned and describe_changes(session.week.rules) is some(changes) {
+          ". " <b>"Your rules: {changes}."</b>
+        }
+      </p>
       <OutcomeBar tally={@all}/>
     </div>
     <dl>
@@ -34,4 +41,13 @@ view Standing(run: Run) {
       <div><dt>"Spent"</dt><dd>{naira(run.outbox.budget.total_spent())}</dd></div>
     </dl>
   </li>
+}
+
+fn describe_changes(rules: TextingRules) -> Text? {
+  changes = [TextingRule.always, :never_text].filter_map(rule => {
+    stages = Stage.all.filter(stage => rules.of(stage) == rule).map(stage => "“{stage.label}”")
+    if stages.is_empty() { none } else { "{rule.label} for {stages.join(", ")}" }
+  })
+
+  if changes.is_empty() { none } else { changes.join("; ") }
 }

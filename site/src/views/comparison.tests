@@ -1,5 +1,5 @@
 import test_tabs { css, wait }
-import ./helpers { paused_tab, percent_useful, tab_to, twin_week, urgent_ones }
+import ./helpers { paused_tab, percent_useful, tab_to, twin_week, urgent_ones, use_rules }
 
 with test_tabs
 
@@ -45,4 +45,17 @@ test "the keyboard can read a strategy's counts" {
   tab_to(tab, bar)
   wait(1s)
   expect tab.texts(css("[role=tooltip]")).first() == tab.attribute(bar, "aria-label")
+}
+
+test "the console's line says which stages have been changed, and no other line does" {
+  tab = paused_tab()
+  lines = css("#comparison li .hint")
+  before = tab.texts(lines)
+  expect before[0] == "Texts phones that are unlikely to wake, urgent news first"
+  usual = "If unlikely to wake"
+  use_rules(tab, ["Never", usual, usual, "Always", "Never"])
+  changes = "Always for “Rider arriving”; Never for “Order accepted”, “Delivered”"
+  expect tab.texts(lines) == ["{before[0]}. Your rules: {changes}."] + before[1..]
+  use_rules(tab, [usual; 5])
+  expect tab.texts(lines) == before
 }

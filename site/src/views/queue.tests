@@ -1,5 +1,5 @@
 import test_tabs { BrowserTab, becomes_true, css, wait }
-import ./helpers { paused_tab, tab_to, twin_week }
+import ./helpers { paused_tab, tab_to, twin_week, use_rules }
 
 with test_tabs
 
@@ -75,6 +75,34 @@ test "a text that's held for a silent network gives the next trial, which a text
   expect tab.texts(css("#spent .figure")) == ["₦234 of ₦1,800"]
   expect tab.texts(css(".queue .why"))
     == ["Sent, but not confirmed. No receipt has come back.", "{held} 13:00."]
+}
+
+test "Always is given as the reason for a text, which goes in the next minute" {
+  tab = paused_tab()
+  usual = "If unlikely to wake"
+  use_rules(tab, [usual, usual, "Always", usual, usual])
+  expect tab.texts(css(".queue .why")) == [
+    "Waiting for it to wake. It's 82% likely to wake in time, as it did on 1 of 1 earlier day.",
+    "Paying for a text. Your rule for this stage is Always.",
+  ]
+  expect tab.texts(css("#spent .figure")) == ["₦126 of ₦600"] and not tab.is_disabled(text_button)
+  tab.press("m")
+  expect tab.texts(css(".queue button")) == ["Text ₦6", "Texted"]
+}
+
+test "Never is given as the reason for waiting, and a text by hand still goes" {
+  tab = paused_tab()
+  use_rules(tab, ["Never"; 5])
+  for label in ["Break all networks", "Data down"] { tab.click(label) }
+  ruled_out = "Not texting. Your rule for this stage is Never."
+  expect tab.texts(css(".queue .why")) == [ruled_out, ruled_out]
+  tab.click(text_button)
+  expect tab.texts(css(".queue .why"))
+    == [ruled_out, "Sent, but not confirmed. No receipt has come back."]
+  expect tab.texts(css("#spent .figure")) == ["₦132 of ₦600"]
+  for label in ["+1 day", "Texting rules"] { tab.click(label) }
+  expect tab.texts(css("#strategy-learned dl div:last-child dd")) == ["₦732"]
+  expect tab.is_visible("The rehearsals leave out your 1 text by hand.")
 }
 
 fn is_cut_short(tab: BrowserTab) -> Bool {
