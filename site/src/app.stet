@@ -20,8 +20,8 @@ claim before Outbox.confirm(_, receipt, _) {
   any Network.advance returned receipts { receipts.has(receipt) }
 }
 
-// Nothing in the session can move the budget, apart from the function that the slider and "Use this"
-// call. The same goes for the texting rules.
+// Nothing in the session can move the budget, apart from the function that the slider and "Use
+// this" call. The same goes for the texting rules.
 claim never uses Week.set_daily_limit except [session.set_daily_limit]
 claim never uses Week.set_rules except [session.set_rules]
 

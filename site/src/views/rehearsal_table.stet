@@ -33,14 +33,14 @@ fn ScoreRow.new(daily_limit: Size?, card: Scorecard?) -> ScoreRow {
   }
 }
 
-// A budget that isn't among `rehearsals` keeps its row, with no figures yet. `on.use` is sent the
-// chosen row's budget.
-pub view RehearsalTable(rehearsals: List<Rehearsal>, on.use: Size) {
+// A budget that isn't among `rehearsals` keeps its row, with no figures yet. `reaching` is the
+// budget to mark for the target, and `on.use` is sent the chosen row's.
+pub view RehearsalTable(rehearsals: List<Rehearsal>, reaching: Size?, on.use: Size) {
   live happened = ScoreRow(none, Scorecard(session.week.console().outbox))
   live rows = [@happened] + limits_to_rehearse(session.daily_limit)
     .map(limit => ScoreRow(limit, rehearsals.first_where(it => it.daily_limit == limit)?.card))
   live columns = [
-    column("title", "Week so far", sortable: false),
+    column("title", "Week so far", sortable: false, cell_class: "wrap"),
     column("in_time", "In time", sortable: false, numeric: true),
     column("urgent", "Urgent in time", sortable: false, numeric: true),
     column("spent", "Spent", sortable: false, numeric: true),
@@ -53,7 +53,7 @@ pub view RehearsalTable(rehearsals: List<Rehearsal>, on.use: Size) {
   <data_table.Table table={@table} label="What happened, and the rehearsals">
     view cell(row, field) {
       match field {
-        "title" => <Title row={row}/>
+        "title" => <Title row={row} is_on_target={reaching is not none and row.daily_limit == reaching}/>
         "actions" => if row.daily_limit is some(limit) {
           <button class="small" aria-label="Use this: {row.title}" on.click={on.use(limit)}>"Use this"</button>
         }
@@ -67,7 +67,8 @@ pub view RehearsalTable(rehearsals: List<Rehearsal>, on.use: Size) {
   </p>
 }
 
-view Title(row: ScoreRow) {
+view Title(row: ScoreRow, is_on_target: Bool) {
   <b>{row.title}</b>
   if row.daily_limit == session.daily_limit { " " <span class="badge mine">"Your budget"</span> }
+  if is_on_target { " " <span class="badge success on-target">"Lowest on target"</span> }
 }

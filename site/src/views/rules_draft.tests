@@ -18,7 +18,7 @@ test "the table opens with the real week, and a rehearsal at each budget, while 
   expect row_figures(tab, "What happened") == opening_figures
   expect row_figures(tab, "₦600 a day") == opening_figures
   expect row_figures(tab, "₦900 a day") == "64% 85% ₦1,098 ₦216 7"
-  expect tab.has_text(css("#rehearsal-status"), "from Mon 00:00 to Tue 11:00")
+  expect tab.has_text(css("#rehearsed"), "from Mon 00:00 to Tue 11:00")
   expect tab.texts(css(".clock")) == ["Tuesday 11:00"]
 }
 
@@ -146,4 +146,65 @@ test "the keyboard can draft a rule and use it, and keeps its place as the figur
   expect tab.is_focused("Texting rules") and tab.value("Daily text budget") == "900"
   tab.press("enter")
   expect tab.value("Packed") == "always"
+}
+
+const target_field = "Target for urgent news, in %"
+const on_target = css("tr:has(.on-target) b")
+const finding = css("#finding")
+
+test "a target marks the lowest budget that reaches it, or says that none does" {
+  tab = paused_tab()
+  tab.click("Texting rules")
+  wait(1s)
+  expect tab.count(on_target) == 0 and tab.texts(finding).join("") == ""
+  for (typed, budget) in [("85", "₦900"), ("86", "₦1,200"), ("78", "₦600"), ("1", "₦300")] {
+    tab.type(target_field, typed)
+    expect tab.texts(on_target) == ["{budget} a day"]
+    expect tab.texts(finding) == ["The lowest budget that reaches {typed}% is {budget} a day."]
+  }
+
+  tab.type(target_field, "100")
+  expect tab.count(on_target) == 0 and tab.texts(finding) == ["No rehearsal reaches 100%."]
+}
+
+test "a bad target marks nothing and says why, and an empty one says nothing" {
+  tab = paused_tab()
+  tab.click("Texting rules")
+  wait(1s)
+  for typed in ["0", "85.5", "abc", "101"] {
+    tab.type(target_field, "85")
+    tab.type(target_field, typed)
+    expect tab.count(on_target) == 0 and tab.attribute(target_field, "aria-invalid") == "true"
+    expect tab.texts(finding) == ["The target has to be a whole percent from 1 to 100."]
+  }
+
+  tab.type(target_field, "")
+  expect tab.count(on_target) == 0 and tab.texts(finding).join("") == ""
+}
+
+test "the target's mark goes with the draft that earned it" {
+  tab = paused_tab()
+  tab.click("Texting rules")
+  tab.type(target_field, "71")
+  wait(1s)
+  expect tab.texts(on_target) == ["₦600 a day"]
+  draft(tab, ["Never"; 5])
+  expect tab.count(on_target) == 0 and tab.texts(finding) == ["Rehearsing…"]
+  wait(1s)
+  expect tab.count(on_target) == 0 and tab.texts(finding) == ["No rehearsal reaches 71%."]
+}
+
+test "the draft and its table fit a phone and a tablet, with both marks on one row" {
+  tab = paused_tab()
+  width = each(390, 770)
+  tab.resize(width, 800)
+  tab.click("Texting rules")
+  tab.type(target_field, "78")
+  wait(1s)
+  expect tab.count(css("tr:has(.mine):has(.on-target)")) == 1
+  expect not tab.overflows_horizontally(css("dialog"))
+  last = tab.bounding_box("Use this: ₦1,800 a day")
+  expect last.x + last.width <= F64(width) - 24.0
+  tab.click("Use this: ₦1,800 a day")
+  expect tab.value("Daily text budget") == "1800"
 }

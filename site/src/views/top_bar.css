@@ -13,7 +13,7 @@ header {
 }
 
 .links { display: flex; margin-inline-end: auto; }
-.links button { padding-inline: 0.35rem; }
+.links button { padding-inline: 0.5rem; }
 h1 { font-size: 1.2rem; }
 hgroup p { margin: 0; font-size: 0.8rem; }
 
@@ -27,7 +27,7 @@ hgroup p { margin: 0; font-size: 0.8rem; }
 
 @media (width < 30rem) {
   .controls { flex: 1 0 100%; justify-content: space-between; gap: 0; }
-  .links { margin-inline-start: -0.35rem; }
+  .links { margin-inline-start: -0.5rem; }
   button { padding-inline: 0.35rem; font-size: 0.8rem; }
   .primary { min-width: 4.6rem; }
 }
