@@ -43,6 +43,24 @@ test "the guide gives the rule for a network that isn't answering" {
   expect tab.has_text(css("#trials"), "one trial 60 minutes after the last text")
 }
 
+test "the guide explains the texting rules and their rehearsals" {
+  tab = open_tab("/")
+  tab.click("How it works")
+  expect tab.texts(css("#guide-rules b")) == ["If unlikely to wake", "Always", "Never"]
+  expect tab.texts(css("#guide-rehearsals b"))
+    == ["A rehearsal", "Wasted", "Unannounced", "A target", "“Use this”"]
+}
+
+test "a key opens the texting rules, and the clock's keys do nothing until they're closed" {
+  tab = open_tab("/")
+  for key in ["r", "d", "m"] { tab.press(key) }
+  wait(5s)
+  expect tab.is_visible("What happened") and tab.texts(css(".clock")) == ["Tuesday 11:00"]
+  tab.press("escape")
+  wait(1100ms)
+  expect tab.texts(css(".clock")) == ["Tuesday 11:02"]
+}
+
 test "the keyboard reaches everything that has a tooltip" {
   tab = open_tab("/")
   for label in ["Pause", "Break Glo", "Blackout", "+1 hour"] { tab.click(label) }
