@@ -70,7 +70,9 @@ view Rules() {
       " ignores the forecast. The console still keeps money back, holds off a phone or a network "
       "that isn't answering, and sends no text in an update's last minute."
     </p>
-    <p><b>"Never"</b>" means that it sends no text by itself, and keeps no money for that stage."</p>
+    <p>
+      <b>"Never"</b>" means that it sends no text by itself, and keeps no money for that stage."
+    </p>
     <p class="hint">
       "A change applies from the next minute, or from Monday if you start over. Pushes, texts by "
       "hand and the other strategies ignore your rules."
@@ -86,10 +88,16 @@ view Rehearsals() {
       " runs the week so far again, with your draft and one budget throughout. It has your outages "
       "but not your texts by hand, and changes nothing in the real week."
     </p>
-    <p><b>"Wasted"</b>" is the cost of texts whose update is no longer waiting, and wasn't in time by text."</p>
+    <p>
+      <b>"Wasted"</b>
+      " is the cost of texts whose update is no longer waiting, and wasn't in time by text."
+    </p>
     <p><b>"Unannounced"</b>" orders were delivered with neither urgent update in time."</p>
     <p><b>"A target"</b>" marks the lowest budget that gets that much urgent news through."</p>
-    <p><b>"“Use this”"</b>" puts the draft and that row's budget in force. Closing any other way drops the draft."</p>
+    <p>
+      <b>"“Use this”"</b>
+      " puts the draft and that row's budget in force. Closing any other way drops the draft."
+    </p>
   </section>
 }
 

@@ -53,9 +53,14 @@ pub view RehearsalTable(rehearsals: List<Rehearsal>, reaching: Size?, on.use: Si
   <data_table.Table table={@table} label="What happened, and the rehearsals">
     view cell(row, field) {
       match field {
-        "title" => <Title row={row} is_on_target={reaching is not none and row.daily_limit == reaching}/>
+        "title" => <Title
+          row={row}
+          is_on_target={reaching is not none and row.daily_limit == reaching}
+        />
         "actions" => if row.daily_limit is some(limit) {
-          <button class="small" aria-label="Use this: {row.title}" on.click={on.use(limit)}>"Use this"</button>
+          <button class="small" aria-label="Use this: {row.title}" on.click={on.use(limit)}>
+            "Use this"
+          </button>
         }
         else => <span class="figure">{@table.cell_text(row, field)}</span>
       }
@@ -70,5 +75,7 @@ pub view RehearsalTable(rehearsals: List<Rehearsal>, reaching: Size?, on.use: Si
 view Title(row: ScoreRow, is_on_target: Bool) {
   <b>{row.title}</b>
   if row.daily_limit == session.daily_limit { " " <span class="badge mine">"Your budget"</span> }
-  if is_on_target { " " <span class="badge success on-target">"Lowest on target"</span> }
+  if is_on_target {
+    " " <span class="badge success on-target">"Lowest on target"</span>
+  }
 }
