@@ -53,6 +53,8 @@ pub fn Briefing.facts_for(
   budget: Budget,
   silences: Silences,
 ) -> Facts {
+  claim result.rule == @rules.of(update.stage)
+
   carrier = watch.carriers[update.phone]
   is_phone_lost = @lost_texts.any(
     text => text.phone == update.phone and not watch.online[text.phone].overlaps(text.sent_at, @now)

@@ -20,6 +20,11 @@ pub fn Demand.note(edit self, stage: Stage) { @seen[Int(stage)] += 1 }
 // How many texts today's coming updates will need, counting those worth more than `stage` that
 // may be texted.
 pub fn Demand.reserve_above(self, stage: Stage, rules: TextingRules, now: Minute) -> Int {
+  // Nothing is kept if no more urgent news may be texted.
+  claim if every other: Stage { other.worth <= stage.worth or rules.of(other) == :never_text } {
+    result == 0
+  }
+
   open_minutes = last_order_time - opening_time
   minutes_left = (last_order_time - now % day_length).clamp(0, open_minutes)
   orders = @seen[Int(Stage.accepted)] + usual_orders_a_day * minutes_left / open_minutes

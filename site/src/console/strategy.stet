@@ -55,6 +55,21 @@ pub fn Strategy.decide(self, message: Message, facts: Facts, now: Minute) -> Dec
       }
   }
 
+  // The console never texts a stage that the lead has ruled out, and blames her rule for no other.
+  claim if self == :learned and result == :text { facts.rule != :never_text }
+  claim if result == :ruled_out { self == :learned and facts.rule == :never_text }
+
+  // Always does text an offline phone, unless one of the other rules stops it.
+  claim if self == :learned and facts.rule == :always and not facts.is_online {
+    (result == :text)
+      == (message.is_textable(now)
+        and (message.pushed_at is not some(at) or at + 5 <= now)
+        and facts.texts_left > facts.reserve
+        and facts.texts_left != 0
+        and facts.held_until is none
+        and not facts.seems_dead)
+  }
+
   // A network that isn't answering gets no text before its trial. A phone that's online has just
   // answered for it.
   claim if self == :learned and result == :text { facts.is_online or facts.held_until is none }
@@ -73,6 +88,21 @@ pub fn Strategy.decide(self, message: Message, facts: Facts, now: Minute) -> Dec
 
   if not facts.is_online { return @decide_offline(message, facts, now) }
   if self == :learned and is_push_stuck(message, facts, now) { :text } else { :push }
+}
+
+// The lead's rules reach a decision only as its `rule` and its `reserve`.
+pub proof fn rivals_ignore_the_rules(
+  strategy: Strategy,
+  message: Message,
+  facts: Facts,
+  rule: TextingRule,
+  reserve: Int,
+  now: Minute,
+) {
+  require strategy != :learned
+
+  claim strategy.decide(message, Facts { ..facts, rule, reserve }, now)
+    == strategy.decide(message, facts, now)
 }
 
 fn is_recent(sent_at: Minute?, now: Minute) -> Bool { sent_at is some(at) and now - at < patience }

@@ -58,6 +58,13 @@ pub spec fn follows(was: Run, run: Run) -> Bool {
     and only_gained(was.network.handsets, run.network.handsets)
 }
 
+// None of the sends that have been added is a text for a stage that's set to Never.
+pub spec fn obeys(before: [Send], after: [Send], rules: TextingRules) -> Bool {
+  every i in before.size..after.size {
+    after[i].channel == :push or rules.of(after[i].update.stage) != :never_text
+  }
+}
+
 spec fn are_displayed(messages: [Message], handsets: [Handset]) -> Bool {
   every message in messages {
     if message.status is :confirmed(receipt, _) { is_displayed(receipt.shown, handsets) }
@@ -218,6 +225,9 @@ pub fn Run.dispatch(
 
   claim @outbox.clock == now and @outbox.updates() == (old @outbox).updates()
 
+  // The console itself never texts a stage that's set to Never.
+  claim if old @strategy == :learned { obeys(old @outbox.sends, @outbox.sends, rules) }
+
   // Whenever the console pays for a text, what's really left still covers more urgent news.
   claim before Outbox.send(outbox, id, channel, _) {
     if old @strategy == :learned and channel == :text {
@@ -260,6 +270,8 @@ pub fn Run.dispatch(
       was_decided((old @outbox).messages[done].update, old @strategy, now)
     }
 
+    invariant if old @strategy == :learned { obeys(old @outbox.sends, @outbox.sends, rules) }
+
     message = @outbox.messages[id]
     facts = briefing.facts_for(message.update, watch, @outbox.budget, @silences)
     decision = @strategy.decide(message, facts, now)
@@ -276,6 +288,9 @@ spec fn was_decided(update: Update, strategy: Strategy, now: Minute) -> Bool {
 pub fn Run.send(edit self, id: Size, channel: Channel, links: [Link], now: Minute) {
   proved require now == @outbox.clock
   claim @outbox.clock == now and @outbox.updates() == (old @outbox).updates()
+  claim every send in @outbox.sends[(old @outbox).sends.size..] {
+    send.channel == channel and send.update == (old @outbox).messages[id].update
+  }
 
   send = @outbox.send(id, channel, now) else return
   @network.carry(send, links[send.update.phone])

@@ -23,12 +23,26 @@ fn wasted_cost(messages: [Message]) -> Int {
 
 // Counts the delivered orders whose customers got no urgent news in time.
 fn count_unannounced(messages: [Message]) -> Int {
+  claim result == messages.count(
+    it => it.update.stage == :delivered and not was_announced(it.update.order, messages)
+  )
+
   var announced = Set<Size>()
-  for message in messages {
+  for i, message in messages {
+    invariant every order: Size { announced.has(order) == was_announced(order, messages[..i]) }
+
     if message.update.stage.is_urgent() and message.outcome().is_useful {
       _ = announced.add(message.update.order)
     }
   }
 
   messages.count(it => it.update.stage == :delivered and not announced.has(it.update.order))
+}
+
+spec fn was_announced(order: Size, messages: [Message]) -> Bool {
+  any it in messages {
+    it.update.order == order
+      and it.update.stage is :on_the_way | :arriving
+      and it.outcome().is_useful
+  }
 }

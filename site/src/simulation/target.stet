@@ -11,10 +11,20 @@ pub fn read_target(typed: Str) -> Target? {
 
 // More money doesn't always do better, so each rehearsal is judged by itself.
 pub fn lowest_limit_reaching(target: Target, rehearsals: [Rehearsal]) -> Size? {
+  claim (result is none) == not (any it in rehearsals { reaches(it, target) })
+  claim if result is some(limit) {
+    (any it in rehearsals { it.daily_limit == limit and reaches(it, target) })
+      and every it in rehearsals { it.daily_limit >= limit or not reaches(it, target) }
+  }
+
   rehearsals
     .filter(it => it.card.urgent.percent_useful() is some(percent) and percent >= target)
-    .map(it => it.daily_limit)
-    .min()
+    .min_by(it => it.daily_limit)?.daily_limit
+}
+
+spec fn reaches(rehearsal: Rehearsal, target: Target) -> Bool {
+  urgent = rehearsal.card.urgent
+  urgent.settled() > 0 and 100 * urgent.useful() >= target * urgent.settled()
 }
 
 test read_target {

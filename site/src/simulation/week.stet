@@ -8,7 +8,7 @@ import ../console/watch { Watch }
 import ../rules/clock { Minute, day_length, days_in_week, last_minute }
 import ../rules/message { Message }
 import ../rules/update { Update, are_in_order }
-import ./run { Run, follows, has_same_limits }
+import ./run { Run, follows, has_same_limits, obeys }
 
 pub type Week {
   pub readonly city: Frozen<City>,
@@ -33,7 +33,7 @@ pub type Week {
   claim every run in @runs { run.outbox.clock == @now }
   claim every method { @now >= old @now }
   // Each strategy has been given all the news so far, in order, and nothing else.
-  claim are_in_order(@city.updates)
+  claim are_in_order(@city.updates) and every update in @city.updates { update.created_at > 0 }
   claim every run in @runs {
     run.outbox.updates() == @city.updates[..count_until(@city.updates, @now)]
   }
@@ -52,6 +52,11 @@ pub type Week {
       run.outbox.budget.days[day].limit == max(@daily_limit, run.outbox.budget.days[day].spent)
     }
   }
+  // Only she changes the rules, and only her own text can go to a stage that's set to Never.
+  claim every method except [set_rules] { @rules == old @rules }
+  claim every method except [text_by_hand] {
+    obeys(old @runs[0].outbox.sends, @runs[0].outbox.sends, old @rules)
+  }
 
 spec fn count_until(updates: [Update], minute: Int) -> Int {
   updates.partition_point(it => it.created_at <= minute)
@@ -67,6 +72,8 @@ pub fn Week.new(
   claim result.daily_limit == daily_limit and every run in result.runs {
     every day in run.outbox.budget.days { day.limit == daily_limit }
   }
+
+  claim result.rules == old rules and result.runs.size == Strategy.all.size
 
   Week {
     daily_limit,
@@ -84,6 +91,9 @@ pub fn Week.for_rehearsal(
   daily_limit: Size,
   take rules: TextingRules,
 ) -> Week {
+  proved require are_in_order(city.updates)
+    and every update in city.updates { update.created_at > 0 }
+
   Week {
     city,
     daily_limit,
@@ -101,6 +111,8 @@ pub fn Week.console(self) -> read Run { @runs[Int(Strategy.learned)] }
 pub fn Week.is_over(self) -> Bool { @now == last_minute }
 
 pub fn Week.run_until(edit self, minute: Int) {
+  claim @now == max(old @now, min(minute, last_minute))
+
   while @now < min(minute, last_minute) { @step() }
 }
 
@@ -109,8 +121,8 @@ fn Week.step(edit self) {
 
   // Every strategy goes through its queue in every minute, once that minute's news is in.
   claim every run in @runs {
-    any Run.dispatch(dispatched, _, _, _, _, at) returned _ {
-      identical(dispatched, run) and at == @now
+    any Run.dispatch(dispatched, _, _, rules, _, at) returned _ {
+      identical(dispatched, run) and rules == @rules and at == @now
     }
   }
 
@@ -174,7 +186,11 @@ pub fn Week.set_daily_limit(edit self, limit: Size) {
 }
 
 // This minute's decisions have been made, so the rules apply from the next.
-pub fn Week.set_rules(edit self, take rules: TextingRules) { @rules = rules }
+pub fn Week.set_rules(edit self, take rules: TextingRules) {
+  claim @rules == old rules and identical(self, Week { ..old self, rules: @rules })
+
+  @rules = rules
+}
 
 pub fn Week.text_by_hand(edit self, id: Size) {
   links = @links_at(@now)
