@@ -275,6 +275,11 @@ pub fn Run.dispatch(
     message = @outbox.messages[id]
     facts = briefing.facts_for(message.update, watch, @outbox.budget, @silences)
     decision = @strategy.decide(message, facts, now)
+
+    // The facts agree with the network's record, which is what the hourly trial rests on.
+    spec silence = @silences.of(watch.carriers[message.update.phone])
+    prove if facts.is_online { silence.texts == 0 }
+    prove if facts.held_until is none { silence.texts < 3 or silence.last_text_at + 60 <= now }
     if decision.channel is some(channel) { @send(id, channel, links, now) }
   }
 }
