@@ -266,19 +266,25 @@ pub fn Run.dispatch(
   briefing = Briefing(@outbox, demand, rules, now)
   waiting = @outbox.waiting_by_worth()
   for i, id in waiting {
+    // Each update so far has been decided on.
     invariant every done in waiting[..i] {
       was_decided((old @outbox).messages[done].update, old @strategy, now)
     }
 
+    // No text so far has broken the lead's rules.
     invariant if old @strategy == :learned { obeys(old @outbox.sends, @outbox.sends, rules) }
 
     message = @outbox.messages[id]
     facts = briefing.facts_for(message.update, watch, @outbox.budget, @silences)
     decision = @strategy.decide(message, facts, now)
 
-    // The facts agree with the network's record, which is what the hourly trial rests on.
+    // The hourly trial rests on these two steps, and needs a far longer search without them.
     spec silence = @silences.of(watch.carriers[message.update.phone])
+
+    // A phone that's online has just answered for its network.
     prove if facts.is_online { silence.texts == 0 }
+
+    // A network that isn't held back is answering, or is due its trial.
     prove if facts.held_until is none { silence.texts < 3 or silence.last_text_at + 60 <= now }
     if decision.channel is some(channel) { @send(id, channel, links, now) }
   }
