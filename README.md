@@ -21,7 +21,7 @@ The page opens on Tuesday morning, with a day of habits learned. Pause it, speed
 
 ## The rules, and what's proved
 
-These are proved of the whole simulated week, for every seed and every strategy, whatever the lead does and whatever the network loses or delays. Each is judged by the time on the page's clock, so nothing can be backdated.
+These are proved of the whole simulated week, for every seed, every strategy and any texting rules, and of every rehearsal, whatever the lead does and whatever the network loses or delays. Each is judged by the time on the page's clock, so nothing can be backdated.
 
 | Rule | What's proved |
 |-|-|
@@ -35,13 +35,17 @@ It's also proved that a newer update replaces its order's waiting ones and no ot
 
 **A network that isn't answering gets at most one text an hour from the console by itself.** That's proved for every text that the console decides on, against the record of all texts to that network, including those by hand. So is when a network counts as heard from, given the console's record of check-ins. Keeping that record is only tested, and so is that trials do go out, and that texts do resume.
 
+**The console by itself never texts a stage that's set to Never.** That's proved of every send in the real week and in a rehearsal, and so is that setting the rules changes nothing else. Given the facts for a decision, it's proved that Always decides to text an offline phone just when the money, the hold-backs, a recent push and the last minute allow, and that the other strategies decide the same whatever a stage's rule or reserve. The reserve is proved to be nothing when all more urgent news is set to Never. Its size in other cases is only tested.
+
+**A rehearsal** is proved to stop at the clock's time, and to have the draft and its budget on every day. It's worked out from a copy, in a worker that can't reach the real week. Also proved are which budgets are rehearsed and their order, the count of unannounced orders, and that the target picks the lowest budget that reaches it. The reserve and the hourly trial are proved under any rules, in rehearsals too. **That a rehearsal repeats the real week exactly is only tested,** send for send, on drawn rules, budgets and outages. So are the wasted figure, reading the target, and that no row shows an earlier draft.
+
 **Messages and receipts get through when there's a link,** in every minute of the week. It's proved that each is put on its way unless one random draw loses it, at odds that never change, and that it's then due in a minute unless there's congestion. When it's due and has a link, it lands. Until then it's kept, except for a text that misses its minute. That the draws lose about 4% is only tested.
 
-**Checked by the compiler,** from package.stet and app.stet: only city/network.stet can make a phone or get a receipt from one, only simulation/run.stet can make an outbox or confirm a message, only session.stet's `set_daily_limit` can move the week's budget, and only the slider's file can call that.
+**Checked by the compiler,** from package.stet and app.stet: only city/network.stet can make a phone or get a receipt from one, only simulation/run.stet can make an outbox or confirm a message, only session.stet's `set_daily_limit` can move the week's budget, and only the files of the slider and of "Use this" can call that. Only the second can set the texting rules.
 
-**Where the proofs stop.** They would allow a console that always decided against a text. They take the price of a text and each stage's lifetime as given. They don't cover a call that panics, and a bad index is caught by a check at run time. Starting over replaces the whole week, bills and all. The claim about handlers relies on Stet's model of a page, which is experimental.
+**Where the proofs stop.** They would allow a console that always decided against a text, since gathering the facts for a decision is only tested. They take the price of a text and each stage's lifetime as given. They don't cover a call that panics, and a bad index is caught by a check at run time. Starting over replaces the whole week, bills and all. The claim about handlers relies on Stet's model of a page, which is experimental.
 
-**Only tested:** that the most urgent news is decided first; that messages don't get through when there's no link, and that a push's receipt needs data; that the slider passes on its value, and that a new week starts with it; the forecasts; noticing an outage; which messages go into each figure; and all that the page draws. Page tests read the figures, lists and charts back, and compare them with a recount or with answers worked out by hand. One test finds that the console beats the three other strategies over three whole weeks, at ₦600 a day and with no outages.
+**Only tested:** that the most urgent news is decided first; that messages don't get through when there's no link, and that a push's receipt needs data; that the slider and "Use this" pass on their values, and that a new week starts with them; the forecasts; noticing an outage; which messages go into each figure; and all that the page draws. Page tests read the figures, lists and charts back, and compare them with a recount or with answers worked out by hand. One test finds that the console beats the three other strategies over three whole weeks, at ₦600 a day and with no outages.
 
 ## The other rules
 
@@ -71,6 +75,7 @@ It's also proved that a newer update replaces its order's waiting ones and no ot
 - **A rehearsal** runs the console from Monday 00:00 to the clock's time, with the draft and one budget throughout, and without the texts by hand. There's one for each ₦300 up to ₦1,800, and one for the current budget, even if that's ₦0.
 - **A rehearsal has each outage as it really ran.** So it misses the minute in which the outage was started, and includes the minute in which it was ended by hand.
 - **Wasted** is the cost of texts whose update is no longer waiting, and didn't count as in time by text. **Unannounced** is how many orders have reached "Delivered" with neither urgent update counted as in time. A slow receipt can still lower either.
+- **The rehearsals' figures come all at once,** and show "…" until then. If the browser can't start a worker, the table says that they couldn't be run.
 - **The target** is a whole percent from 1 to 100, with or without its % sign. It marks the cheapest rehearsal whose shown figure for urgent news reaches it, and is forgotten when the table closes.
 - **"Use this"** puts the draft in force and sets that row's budget as the slider does, even while the figures are still being worked out. Closing the table in any other way drops the draft.
 
@@ -80,8 +85,8 @@ It's also proved that a newer update replaces its order's waiting ones and no ot
 |-|-|
 | rules/ | The phone, the outbox and the budget, with their claims |
 | city/ | The made-up customers, orders and outages, and the network with its claims |
-| console/ | What the console learns, and how it decides |
-| simulation/ | The week that joins those, the claims that span them, and the tallies |
+| console/ | What the console learns, the lead's texting rules, and how it decides |
+| simulation/ | The week that joins those, the claims that span them, the tallies and the rehearsals |
 | session.stet, views/ | The page's state, and what it draws |
 
 The page uses Stet's look, icons, data_table, dialog, menus, tabs, tooltips, list_keys and shortcuts. The comparison of strategies isn't a data_table, since it's four bars in a fixed order. There are no toasts, since each action shows its result where it's taken. Stet has no part for charts here, so those are drawn by hand.
