@@ -12,7 +12,7 @@ It's written in Stet, whose pages are experimental, and has only been tried in C
 
 The page opens on Tuesday morning, with a day of habits learned. Pause it, speed it up or skip ahead. Nights go by quickly.
 
-- **Pick a phone** to see its habits, why each update is waiting, and what's really on its screen. You can overrule the console and text it.
+- **Pick a phone** to see its habits, why each update is waiting, and what's really on its screen. You can overrule the console and text it, now or in 15 minutes.
 - **Break a network** with a data outage, a blackout or congestion. The console isn't told, and has to notice.
 - **Slide the budget,** and compare the console with three simpler strategies that run on the same week. It doesn't always win.
 - **Open "Texting rules"** to choose when each stage is texted, and to rehearse the week so far at several budgets before you use them.
@@ -63,7 +63,7 @@ It's also proved that a newer update replaces its order's waiting ones and no ot
 - **A phone's queue gives the next trial** for a text that's held back for that reason. News that the console wouldn't pay for anyway keeps its own reason, since the trial wouldn't go to it.
 - **A text with no receipt** after five minutes holds back others to the same phone, until half an hour after it was sent or until that phone checks in.
 - **The network loses 4%** of messages and receipts. Each strategy has its own luck with those, so a gap of a point between two of them means little.
-- **Starting over drops the outages and the texts by hand,** without asking. It keeps the budget and the texting rules, and applies them from Monday.
+- **Starting over drops the outages, the bookings and the texts by hand,** without asking. It keeps the budget and the texting rules, and applies them from Monday.
 - **A phone's screen mentions only what it hid today.**
 - **Picking a phone scrolls to its details** whenever the page is in one column.
 
@@ -78,6 +78,15 @@ It's also proved that a newer update replaces its order's waiting ones and no ot
 - **The rehearsals' figures come all at once,** and show "…" until then. If the browser can't start a worker, the table says that they couldn't be run.
 - **The target** is a whole percent from 1 to 100, with or without its % sign. It marks the cheapest rehearsal whose shown figure for urgent news reaches it, and is forgotten when the table closes.
 - **"Use this"** puts the draft in force and sets that row's budget as the slider does, even while the figures are still being worked out. Closing the table in any other way drops the draft.
+
+## Booked texts
+
+- **"Text in 15 min"** books a text of that update for 15 minutes after the clock's time. An update has one booking at a time, and one that's cancelled can be booked again.
+- **Until its text goes, a booking changes nothing else.** No money is set aside for it, and the console doesn't know of it. So it can be made with no money left, and the console may spend the last of the money first.
+- **It gets one try, in its own minute,** after that minute's receipts, news and the console's decisions. Bookings for the same minute go in the order that they were made, and one that's made again goes last.
+- **It's then a text by hand.** It ignores the texting rules, the reserve and the hold-backs, counts against its network, and is left out of rehearsals and the three other strategies.
+- **It's dropped, at no cost and with no notice,** if by then its update has been confirmed, replaced or texted, or the day's budget can't pay. It doesn't pass to the news that replaced its update. The entry stops showing a booking as soon as the update is texted.
+- **A text that could never go can't be booked.** The button is disabled once the update has been texted, or has 16 minutes or less left, since no text is sent in an update's last minute.
 
 ## The code
 
