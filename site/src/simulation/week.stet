@@ -8,6 +8,7 @@ import ../console/watch { Watch }
 import ../rules/clock { Minute, day_length, days_in_week, last_minute }
 import ../rules/message { Message }
 import ../rules/update { Update, are_in_order }
+import ./booking { Booking, booking_time }
 import ./run { Run, follows, has_same_limits, obeys }
 
 pub type Week {
@@ -20,6 +21,7 @@ pub type Week {
   pub readonly demand: Demand = Demand(),
   pub readonly runs: List<Run>,
   pub readonly texts_by_hand: Size = 0,
+  pub readonly bookings: List<Booking> = [],
   is_rehearsal: Bool = false,
 }
   // There's a run for each strategy, in the order that they're listed. A rehearsal has only the
@@ -113,7 +115,17 @@ pub fn Week.is_over(self) -> Bool { @now == last_minute }
 pub fn Week.run_until(edit self, minute: Int) {
   claim @now == max(old @now, min(minute, last_minute))
 
-  while @now < min(minute, last_minute) { @step() }
+  while @now < min(minute, last_minute) { @pass_minute() }
+}
+
+// A booked text gets one try, after the minute's receipts and decisions. The outbox refuses it if
+// the update is no longer waiting or has been texted, or if the money has gone.
+fn Week.pass_minute(edit self) {
+  next = @now + 1
+  due = @bookings.filter(booking => booking.at == next)
+  @bookings.retain(booking => booking.at > next)
+  @step()
+  for booking in due { @text_by_hand(booking.id) }
 }
 
 fn Week.step(edit self) {
@@ -198,6 +210,20 @@ pub fn Week.text_by_hand(edit self, id: Size) {
   @runs[Int(Strategy.learned)].send(id, :text, links, @now)
   if @console().outbox.sends.size > sent { @texts_by_hand += 1 }
 }
+
+// When a message's text is booked for. No update is texted twice, so any text ends its booking.
+pub fn Week.booked_at(self, id: Size) -> Minute? {
+  if @console().outbox.messages[id].texted_at is not none { return none }
+  @bookings.first_where(booking => booking.id == id)?.at
+}
+
+pub fn Week.book_text(edit self, id: Size) {
+  if @bookings.any(booking => booking.id == id) { return }
+  at = booking_time(@console().outbox.messages[id], @now) else return
+  @bookings.push(Booking { id, at })
+}
+
+pub fn Week.cancel_booking(edit self, id: Size) { @bookings.retain(booking => booking.id != id) }
 
 // The page's main figure is honest. A message counts as useful just when a receipt says that it was
 // shown before it expired, and before its order moved on.

@@ -1,0 +1,214 @@
+import ../city/city { Carrier, City, Customer }
+import ../city/outage { Fault }
+import ../city/routine { Diary }
+import ../console/helpers { rules_of, rules_with }
+import ../console/texting { TextingRule }
+import ../rules/clock { last_minute }
+import ../rules/update { Stage, Update }
+import ./week { Week }
+
+const lagos = City(1)
+
+// Each order has a phone of its own that never has data, and nothing is lost. The console is set to
+// Never, so every text is the lead's.
+fn sleepers(news: [(Size, Stage, Int)], daily_limit: Size = 600) -> Week {
+  asleep = lagos.customers[..3].map(it => Customer { ..it, diary: Diary.steady(:data_off) })
+  updates =
+    news.map(((order, stage, created_at)) => Update { order, phone: order, stage, created_at })
+  quiet = City { seed: 1, customers: asleep, updates, loss_rate: 0.0 }
+  var week = Week(quiet, daily_limit, rules_with(:never_text, Stage.all))
+  week.run_until(news[0].2)
+  week
+}
+
+// The order and the minute of each text.
+fn texts(week: Week) -> List<(Size, Minute)> {
+  week.console().outbox.sends.filter(it => it.channel == :text).map(it => (it.update.order, it.at))
+}
+
+test "a booked text goes in its minute, even for a stage set to Never, and counts as by hand" {
+  var week = sleepers([(0, :packed, 600)])
+  week.book_text(0)
+  week.run_until(614)
+  expect week.booked_at(0) == 615 and texts(week) == [] and week.texts_by_hand == 0
+  week.run_until(each(615, 700))
+  expect week.booked_at(0) is none and texts(week) == [(0, 615)] and week.texts_by_hand == 1
+}
+
+test "booking twice keeps the first time, and a cancelled booking never goes" {
+  var week = sleepers([(0, :packed, 600), (1, :packed, 600)])
+  for id in [0, 1] { week.book_text(id) }
+  week.run_until(614)
+  for id in [0, 1] { week.book_text(id) }
+  week.cancel_booking(0)
+  week.run_until(700)
+  expect texts(week) == [(1, 615)]
+}
+
+test "the last of the money goes to the first booking, and one that's made again goes last" {
+  var week = sleepers([(0, :arriving, 600), (1, :packed, 600), (2, :packed, 600)], 12)
+  for id in [0, 2, 1] { week.book_text(id) }
+  week.cancel_booking(0)
+  week.book_text(0)
+  week.run_until(615)
+  expect texts(week) == [(2, 615), (1, 615)] and week.bookings == []
+
+  // The one that went without isn't tried again.
+  week.set_daily_limit(600)
+  week.run_until(700)
+  expect texts(week).size == 2 and week.texts_by_hand == 2
+}
+
+test "a booking needs money only in its own minute, which may be tomorrow's" {
+  var week = sleepers([(0, :packed, 1430), (1, :packed, 1430)], 6)
+  week.text_by_hand(0)
+  week.book_text(1)
+  week.run_until(1500)
+  expect texts(week) == [(0, 1430), (1, 1445)]
+  expect week.console().outbox.budget.days[..2].map(day => day.spent) == [6, 6]
+}
+
+test "the console's decisions come first, and may take the last of the money or text it themselves" {
+  var week = sleepers([(0, :packed, 600), (1, :arriving, 600)], 6)
+  week.book_text(each(0, 1))
+  week.run_until(614)
+  week.set_rules(rules_with(:always, Stage.all))
+  week.run_until(700)
+  expect texts(week) == [(1, 615)] and week.texts_by_hand == 0
+}
+
+test "a booking is dropped when its order moves on, even in its own minute" {
+  var week = sleepers([(0, :packed, 600), (0, :on_the_way, each(601, 615))])
+  week.book_text(0)
+  week.run_until(800)
+  expect texts(week) == [] and week.texts_by_hand == 0 and week.bookings == []
+}
+
+test "a receipt that comes back in the booked minute is heard first" {
+  due = each(616, 617)
+  var diary = Diary.steady(:data_off)
+  diary.mark(:online, 615, 20)
+  waker = Customer { ..lagos.customers[0], diary }
+  update = Update { order: 0, phone: 0, stage: :packed, created_at: 600 }
+  town = City { seed: 1, customers: [waker], updates: [update], loss_rate: 0.0 }
+  var week = Week(town, 600, rules_with(:never_text, Stage.all))
+  week.run_until(due - 15)
+  week.book_text(0)
+  week.run_until(700)
+  expect week.console().outbox.messages[0].status is :confirmed(_, at) and at == 617
+  expect texts(week).size == if due == 617 { 0 } else { 1 }
+}
+
+test "a text by hand ends a booking, and isn't paid for again" {
+  var week = sleepers([(0, :packed, 600)])
+  week.start_outage(Carrier.all, :blackout, 60)
+  week.book_text(0)
+  week.text_by_hand(0)
+  expect week.booked_at(0) is none
+  week.run_until(700)
+  expect texts(week) == [(0, 600)] and week.texts_by_hand == 1
+}
+
+test "a text can be booked with 17 minutes left, but not with 16" {
+  var week = sleepers([(0, :arriving, 600), (1, :arriving, 600)])
+  week.run_until(608)
+  week.book_text(0)
+  week.run_until(609)
+  week.book_text(1)
+  expect week.booked_at(0) == 623 and week.booked_at(1) is none
+  week.run_until(700)
+  expect texts(week) == [(0, 623)] and week.console().outbox.messages[0].outcome() == :by_text
+}
+
+test "a text can be booked for the week's last minute, and no later" {
+  var week = sleepers([(0, :packed, last_minute - 15), (1, :packed, last_minute - 15)])
+  week.book_text(0)
+  week.run_until(last_minute - 14)
+  week.book_text(1)
+  expect week.booked_at(1) is none
+  week.run_until(last_minute)
+  expect texts(week) == [(0, last_minute)]
+}
+
+// The lead as she was before there were bookings, who keeps notes and watches the clock.
+type Watcher { week: Week, notes: List<(Size, Int)> = [] }
+
+fn Watcher.wait(edit self, minutes: Int) {
+  for _ in 0..minutes {
+    @week.run_until(@week.now + 1)
+    for (id, at) in @notes {
+      if at == @week.now { @week.text_by_hand(id) }
+    }
+  }
+}
+
+type Pause = Int where 0 <= it <= 16
+type FewTexts = Int where 0 <= it <= 20
+
+// `which` has a bit for each of the eight oldest waiting updates.
+type Meddling =
+  | book(which: u8)
+  | cancel(which: u8)
+  | text(which: u8)
+  | leave_money(FewTexts)
+  | outage(Fault, minutes: u8)
+
+fn chosen_ids(week: Week, which: u8) -> List<Size> {
+  waiting = week.console().outbox.waiting_by_worth().sorted()
+  var ids = List<Size>()
+  for bit in 0..min(8, waiting.size) {
+    if (which >> bit) & 1 == 1 { ids.push(waiting[bit]) }
+  }
+
+  if which % 3 == 0 { ids.reversed() } else { ids }
+}
+
+fn meddle(edit week: Week, edit watcher: Watcher, meddling: Meddling) {
+  match meddling {
+    :book(which) => for id in chosen_ids(week, which) {
+      week.book_text(id)
+      if not watcher.notes.any(note => note.0 == id and note.1 > week.now) {
+        watcher.notes.push((id, week.now + 15))
+      }
+    }
+    :cancel(which) => for id in chosen_ids(week, which) {
+      week.cancel_booking(id)
+      watcher.notes.retain(note => note.0 != id)
+    }
+    :text(which) => for id in chosen_ids(week, which) {
+      week.text_by_hand(id)
+      watcher.week.text_by_hand(id)
+    }
+    :leave_money(left) => {
+      limit = week.console().outbox.budget.days[0].spent + 6 * left
+      week.set_daily_limit(limit)
+      watcher.week.set_daily_limit(limit)
+    }
+    :outage(fault, minutes) => {
+      week.start_outage(Carrier.all, fault, minutes)
+      watcher.week.start_outage(Carrier.all, fault, minutes)
+    }
+  }
+}
+
+test "a week with bookings is the week of a lead who watches the clock and texts by hand" (
+  steps: [(u8, Meddling, Pause); 8],
+  chosen: [TextingRule; 5],
+) {
+  set_time_limit(120s)
+  var week = Week(lagos, 900, rules_of(chosen))
+  week.run_until(540)
+  var watcher = Watcher { week }
+  for (to_book, meddling, pause) in steps {
+    meddle(edit week, edit watcher, :book(to_book))
+    meddle(edit week, edit watcher, meddling)
+    week.run_until(week.now + pause)
+    watcher.wait(pause)
+    expect week.texts_by_hand == watcher.week.texts_by_hand
+    for i, run in week.runs {
+      twin = watcher.week.runs[i]
+      expect run.outbox.sends == twin.outbox.sends and run.outbox.messages == twin.outbox.messages
+      expect run.outbox.budget == twin.outbox.budget and run.silences == twin.silences
+    }
+  }
+}
