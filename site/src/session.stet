@@ -84,6 +84,10 @@ pub fn skip_ahead(minutes: Int) { @week.run_until(@now + minutes) }
 
 pub fn text_by_hand(id: Size) { @week.text_by_hand(id) }
 
+pub fn book_text(id: Size) { @week.book_text(id) }
+
+pub fn cancel_booking(id: Size) { @week.cancel_booking(id) }
+
 pub fn start_outage(carriers: [Carrier], fault: Fault, minutes: Size) {
   @week.start_outage(carriers, fault, minutes)
 }

@@ -4,9 +4,10 @@ import ../city/city { Customer }
 import ../console/briefing { Briefing }
 import ../console/strategy { Strategy }
 import ../rules/budget { text_price }
-import ../rules/clock { span_text }
+import ../rules/clock { span_text, time_text }
 import ../rules/message { Message }
 import ../session
+import ../simulation/booking { booking_delay, booking_time }
 import ./marks { naira, stage_icon }
 import ./reasons { headline, reason }
 
@@ -50,14 +51,35 @@ view Entry(id: Size, message: Message) {
         if @replaced is some(older) { " · replaced “{older.update.stage.label}”" }
       </p>
     </div>
-    <button
-      class="small"
-      aria-label="Text {naira(text_price)}: order {@update.order}"
-      disabled={not message.is_textable(session.now) or @facts.texts_left == 0}
-      on.click={session.text_by_hand(id)}
-    >
-      if message.texted_at is none { "Text {naira(text_price)}" } else { "Texted" }
-    </button>
     <p class="why"><b>{headline(@decision)}</b>" {reason(@decision, @facts)}"</p>
+    <div class="texts">
+      <button
+        class="small"
+        aria-label="Text {naira(text_price)}: order {@update.order}"
+        disabled={not message.is_textable(session.now) or @facts.texts_left == 0}
+        on.click={session.text_by_hand(id)}
+      >
+        if message.texted_at is none { "Text {naira(text_price)}" } else { "Texted" }
+      </button>
+      <TextLater id={id} message={message}/>
+    </div>
   </li>
+}
+
+// One button both books and cancels, and is disabled only by ARIA, so that it keeps the focus.
+view TextLater(id: Size, message: Message) {
+  live booked_at = session.week.booked_at(id)
+  live label = if @booked_at is none { "Text in {booking_delay} min" } else { "Cancel" }
+
+  <button
+    class="small"
+    aria-label="{@label}: order {message.update.order}"
+    aria-disabled={@booked_at is none and booking_time(message, session.now) is none}
+    on.click={if @booked_at is none { session.book_text(id) } else { session.cancel_booking(id) }}
+  >
+    {@label}
+  </button>
+  <span class="booked" role="status">
+    if @booked_at is some(at) { "Text booked for {time_text(at)}" }
+  </span>
 }

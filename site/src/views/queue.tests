@@ -1,5 +1,5 @@
 import test_tabs { BrowserTab, becomes_true, css, wait }
-import ./helpers { paused_tab, tab_to, twin_week, use_rules }
+import ./helpers { paused_tab, row_figures, skip_to_sunday_midnight, tab_to, twin_week, use_rules }
 
 with test_tabs
 
@@ -87,7 +87,8 @@ test "Always is given as the reason for a text, which goes in the next minute" {
   ]
   expect tab.texts(css("#spent .figure")) == ["₦126 of ₦600"] and not tab.is_disabled(text_button)
   tab.press("m")
-  expect tab.texts(css(".queue button")) == ["Text ₦6", "Texted"]
+  expect tab.texts(css(".queue button"))
+    == ["Text ₦6", "Text in 15 min", "Texted", "Text in 15 min"]
 }
 
 test "Never is given as the reason for waiting, and a text by hand still goes" {
@@ -110,7 +111,7 @@ fn is_cut_short(tab: BrowserTab) -> Bool {
   last.y + last.height > box.y + box.height
 }
 
-test "the keyboard can scroll to the end of a long queue, even with no button to press" {
+test "the keyboard can scroll to the end of a long queue, without going through its buttons" {
   tab = paused_tab()
   tab.resize(390, 800)
   tab.type("Daily text budget", "0")
@@ -119,4 +120,154 @@ test "the keyboard can scroll to the end of a long queue, even with no button to
   tab_to(tab, css(".queue"))
   tab.press("end")
   expect becomes_true(5s, () => not is_cut_short(tab))
+}
+
+const femi = css("#phone-7")
+const zainab = css("#phone-8")
+const ikenna = css("#phone-33")
+
+fn book(tab: BrowserTab, phone: Str, order: Int) {
+  tab.click(phone)
+  tab.click("Text in 15 min: order {order}")
+}
+
+fn bookings(tab: BrowserTab) -> Text { tab.texts(css(".queue .booked")).join("") }
+
+fn spent_today(tab: BrowserTab) -> Text { tab.texts(css("#spent .figure"))[0].cut(' ').0 }
+
+// The outcome, the last sends and the receipt's time, as the message log gives them.
+fn logged(tab: BrowserTab, order: Int, news: Str) -> List<Text> {
+  tab.click("Message log")
+  tab.type(css("dialog input[type=search]"), "#{order}")
+  wait(1s)
+  row = tab.texts(css("tbody tr > *")).chunks(9).first_where(cells => cells[2] == news)
+    else panic("the log has no {news} for order {order}")
+  tab.click("Close")
+  row[5..8]
+}
+
+test "a booked text isn't billed until the clock plays up to its minute" {
+  tab = paused_tab()
+  book(tab, femi, 1125)
+  expect bookings(tab) == "Text booked for 11:15" and spent_today(tab) == "₦126"
+  expect tab.texts(css(".queue button")) == ["Text ₦6", "Cancel"]
+  tab.click("Play")
+  wait(7100ms)
+  expect tab.texts(css(".clock")) == ["Tuesday 11:14"] and spent_today(tab) == "₦144"
+  expect tab.texts(css(".queue button")) == ["Text ₦6", "Cancel"]
+  wait(500ms)
+  expect tab.texts(css(".clock")) == ["Tuesday 11:15"] and spent_today(tab) == "₦150"
+  expect tab.texts(css(".queue button")) == ["Texted", "Text in 15 min"] and bookings(tab) == ""
+  expect tab.is_disabled("Text in 15 min: order 1125")
+  wait(1s)
+  expect logged(tab, 1125, "Packed") == ["In time by text", "Text 11:15", "Tue 11:17"]
+}
+
+test "a booked text that's skipped past goes in its minute, and only in the console's real week" {
+  tab = paused_tab()
+  book(tab, femi, 1125)
+  tab.click("+1 hour")
+  expect logged(tab, 1125, "Packed") == ["In time by text", "Text 11:15", "Tue 11:17"]
+  expect tab.texts(css("#comparison dl div:last-child dd")) == ["₦798", "₦840", "₦1,200", "₦0"]
+  tab.click("Texting rules")
+  expect row_figures(tab, "What happened") == "59% 79% ₦798 ₦108 10"
+  expect row_figures(tab, "₦600 a day") == "59% 79% ₦792 ₦108 10"
+  expect tab.texts(css("#left-out")) == ["The rehearsals leave out your 1 text by hand."]
+}
+
+test "a booking is dropped if a push is confirmed first" {
+  tab = paused_tab()
+  book(tab, ikenna, 1133)
+  expect bookings(tab) == "Text booked for 11:15"
+  tab.click("+1 hour")
+  expect logged(tab, 1133, "Order accepted") == ["In time by push", "Push 11:10", "Tue 11:12"]
+  expect spent_today(tab) == "₦192"
+  tab.click("Texting rules")
+  expect tab.is_visible("What happened") and tab.count(css("#left-out")) == 0
+}
+
+test "after a cancelled booking, the week ends as it does untouched" {
+  set_time_limit(120s)
+  tab = paused_tab()
+  book(tab, femi, 1125)
+  tab.click("Cancel: order 1125")
+  expect bookings(tab) == ""
+  skip_to_sunday_midnight(tab)
+  tab.click("Texting rules")
+  expect row_figures(tab, "What happened") == "57% 76% ₦4,200 ₦726 65"
+  expect tab.count(css("#left-out")) == 0
+}
+
+test "booking again after cancelling counts its 15 minutes from then" {
+  tab = paused_tab()
+  book(tab, zainab, 1124)
+  for _ in 0..10 { tab.press("m") }
+  for label in ["Cancel: order 1124", "Text in 15 min: order 1124"] { tab.click(label) }
+  expect bookings(tab) == "Text booked for 11:25"
+  tab.click("+1 hour")
+  expect logged(tab, 1124, "Packed") == ["In time by text", "Text 11:25", "Tue 11:27"]
+}
+
+test "two bookings for one minute both go" {
+  tab = paused_tab()
+  book(tab, zainab, 1124)
+  book(tab, femi, 1125)
+  tab.click("+1 hour")
+  for order in [1124, 1125] {
+    expect logged(tab, order, "Packed") == ["In time by text", "Text 11:15", "Tue 11:17"]
+  }
+
+  expect spent_today(tab) == "₦204"
+  tab.click("Texting rules")
+  expect tab.texts(css("#left-out")) == ["The rehearsals leave out your 2 texts by hand."]
+}
+
+test "starting over drops the bookings" {
+  tab = paused_tab()
+  book(tab, femi, 1125)
+  for label in ["Start over", "Replay this week"] { tab.click(label) }
+  expect tab.texts(css(".queue button")) == ["Text ₦6", "Text in 15 min"] and bookings(tab) == ""
+  tab.click("+1 hour")
+  expect logged(tab, 1125, "Packed")[1] == "" and spent_today(tab) == "₦192"
+}
+
+test "a text can be booked with no money left, but not for an update's last minute" {
+  tab = paused_tab()
+  tab.click(css("#phone-40"))
+  tab.click("+1 hour")
+  for _ in 0..31 { tab.press("m") }
+  tab.type("Daily text budget", "0")
+  expect tab.has_text(css(".queue"), "17 min left") and tab.is_disabled("Text ₦6: order 1095")
+  tab.click("Text in 15 min: order 1095")
+  expect bookings(tab) == "Text booked for 12:46"
+  tab.press("m")
+  tab.click("Cancel: order 1095")
+  expect tab.is_disabled("Text in 15 min: order 1095")
+  expect tab.is_focused("Text in 15 min: order 1095")
+  tab.press("enter")
+  expect bookings(tab) == ""
+}
+
+test "the keyboard books and cancels on a phone, and keeps its place as the text goes" {
+  tab = paused_tab()
+  tab.resize(390, 800)
+  tab.click(femi)
+  (later, cancel) = ("Text in 15 min: order 1125", "Cancel: order 1125")
+  tab_to(tab, later)
+  before = tab.bounding_box(later)
+  tab.press("enter")
+  expect tab.is_focused(cancel) and bookings(tab) == "Text booked for 11:15"
+  after = tab.bounding_box(cancel)
+  expect (after.x, after.y) == (before.x, before.y)
+  expect not tab.overflows_horizontally(css(".queue"))
+  expect not tab.overflows_horizontally(css("html"))
+  tab.press("space")
+  expect tab.is_focused(later) and bookings(tab) == ""
+  tab.press("enter")
+  for _ in 0..15 { tab.press("m") }
+  expect tab.is_visible("Texted") and tab.is_focused(later)
+
+  // Its receipt takes the entry away.
+  for _ in 0..2 { tab.press("m") }
+  expect tab.is_focused(css(".queue"))
 }
