@@ -51,6 +51,13 @@ test "the guide explains the texting rules and their rehearsals" {
     == ["A rehearsal", "Wasted", "Unannounced", "A target", "“Use this”"]
 }
 
+test "the guide explains a booked text" {
+  tab = open_tab("/")
+  tab.click("How it works")
+  expect tab.texts(css("#guide-bookings b"))
+    == ["“Text in 15 min”", "It goes in its minute,", "It's dropped,"]
+}
+
 test "a key opens the texting rules, and the clock's keys do nothing until they're closed" {
   tab = open_tab("/")
   for key in ["r", "d", "m"] { tab.press(key) }

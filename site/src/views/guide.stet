@@ -4,6 +4,7 @@ import ../console/silence { trial_gap, unanswered_limit }
 import ../rules/budget { text_price }
 import ../rules/clock { span_text }
 import ../rules/update { Stage }
+import ../simulation/booking { booking_delay }
 import ./commands { commands }
 import ./marks { naira, stage_icon }
 
@@ -18,6 +19,7 @@ pub view Guide() {
     <Lifetimes/>
     <Rules/>
     <Rehearsals/>
+    <Bookings/>
     <Promises/>
     <section>
       <h3>"Keys"</h3>
@@ -97,6 +99,30 @@ view Rehearsals() {
     <p>
       <b>"“Use this”"</b>
       " puts the draft and that row's budget in force. Closing any other way drops the draft."
+    </p>
+  </section>
+}
+
+view Bookings() {
+  <section id="guide-bookings">
+    <h3>"Booking a text"</h3>
+    <p>
+      <b>"“Text in {booking_delay} min”"</b>
+      " gives a phone a little longer to wake. Nothing is billed or set aside until then, and the "
+      "console carries on as usual. You can cancel, and book again."
+    </p>
+    <p>
+      <b>"It goes in its minute,"</b>
+      " even if you skip past it, after the receipts and the console's own decisions. It then counts "
+      "as a text by hand."
+    </p>
+    <p>
+      <b>"It's dropped,"</b>
+      " at no cost, if the update has been confirmed, replaced or texted by then, or the day's money "
+      "has gone."
+    </p>
+    <p class="hint">
+      "You can't book a text that would land too late. Starting over drops your bookings."
     </p>
   </section>
 }
