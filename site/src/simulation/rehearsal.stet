@@ -30,6 +30,9 @@ pub fn Recording.rehearse(self, rules: TextingRules, daily_limit: Size) -> Week 
     send.channel == :push or rules.of(send.update.stage) != :never_text
   }
 
+  // It has none of the lead's texts, booked or not.
+  claim Week.text_by_hand never called
+
   var week = Week.for_rehearsal(@city, @outages, daily_limit, rules)
   week.run_until(@now)
   week

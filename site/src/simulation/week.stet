@@ -7,8 +7,9 @@ import ../console/texting { TextingRules }
 import ../console/watch { Watch }
 import ../rules/clock { Minute, day_length, days_in_week, last_minute }
 import ../rules/message { Message }
-import ../rules/update { Update, are_in_order }
-import ./booking { Booking, booking_time }
+import ../rules/outbox { Send }
+import ../rules/update { Channel, Update, are_in_order }
+import ./booking { Booking, booking_time, later_of_later }
 import ./run { Run, follows, has_same_limits, obeys }
 
 pub type Week {
@@ -57,8 +58,32 @@ pub type Week {
   // Only she changes the rules, and only her own text can go to a stage that's set to Never.
   claim every method except [set_rules] { @rules == old @rules }
   claim every method except [text_by_hand] {
-    obeys(old @runs[0].outbox.sends, @runs[0].outbox.sends, old @rules)
+    obeys_but_for(old @bookings, old @runs[0].outbox.sends, self)
   }
+  // Each booking is for an update that has come in, and for a minute that's still to come.
+  claim every booking in @bookings {
+    booking.id < @runs[0].outbox.messages.size and @now < booking.at <= @now + 15
+  }
+  // An update has one booking at a time.
+  claim every later in 0..@bookings.size {
+    every earlier in 0..later { @bookings[earlier].id != @bookings[later].id }
+  }
+  // Only she makes or cancels a booking. Otherwise each keeps its place until its minute comes.
+  claim every method except [book_text, cancel_booking] {
+    @bookings == (old @bookings).filter(booking => booking.at > @now)
+  }
+
+// Any text since `before` for a stage that's set to Never was booked, for just that minute.
+spec fn obeys_but_for(bookings: [Booking], before: [Send], week: Week) -> Bool {
+  sends = week.runs[0].outbox.sends
+  every i in before.size..sends.size {
+    sends[i].channel == :push
+      or week.rules.of(sends[i].update.stage) != :never_text
+      or any booking in bookings {
+        booking.at == sends[i].at and week.city.updates.get(booking.id) == sends[i].update
+      }
+  }
+}
 
 spec fn count_until(updates: [Update], minute: Int) -> Int {
   updates.partition_point(it => it.created_at <= minute)
@@ -115,21 +140,58 @@ pub fn Week.is_over(self) -> Bool { @now == last_minute }
 pub fn Week.run_until(edit self, minute: Int) {
   claim @now == max(old @now, min(minute, last_minute))
 
-  while @now < min(minute, last_minute) { @pass_minute() }
+  // However far the clock goes at once, each booking that it reaches is tried in its own minute,
+  // and nothing else is texted in the lead's name.
+  claim every booking in old @bookings { booking.at > @now or was_tried(booking) }
+  claim before Week.text_by_hand(week, id) { (old @bookings).has(Booking { id, at: week.now }) }
+
+  while @now < min(minute, last_minute) {
+    // The bookings up to now have been tried, and the rest are still there.
+    invariant identical(@city, old @city)
+    invariant @bookings == (old @bookings).filter(booking => booking.at > @now)
+    invariant every booking in old @bookings { booking.at > @now or was_tried(booking) }
+    invariant obeys_but_for(old @bookings, old @runs[0].outbox.sends, self)
+
+    proof later_of_later(old @bookings, @now)
+    @pass_minute()
+  }
+}
+
+spec fn was_tried(booking: Booking) -> Bool {
+  any Week.text_by_hand(week, id) returned _ { id == booking.id and week.now == booking.at }
 }
 
 // A booked text gets one try, after the minute's receipts and decisions. The outbox refuses it if
 // the update is no longer waiting or has been texted, or if the money has gone.
 fn Week.pass_minute(edit self) {
+  claim @now == old @now + 1
+
+  // The minute's bookings are tried once each, in the order that they were made.
+  spec booked = old @bookings.filter(booking => booking.at == @now + 1)
+  claim Week.text_by_hand.calls.size == booked.size
+  claim every booking in old @bookings { booking.at > @now or was_tried(booking) }
+  claim before Week.text_by_hand(week, id) {
+    Week.step returned _
+      and booked.get(Week.text_by_hand.calls.size) == Booking { id, at: week.now }
+  }
+
   next = @now + 1
   due = @bookings.filter(booking => booking.at == next)
   @bookings.retain(booking => booking.at > next)
   @step()
-  for booking in due { @text_by_hand(booking.id) }
+  for i, booking in due {
+    invariant @now == next and every done in due[..i] { was_tried(done) }
+
+    @text_by_hand(booking.id)
+  }
+
+  prove every booking in old @bookings { booking.at > next or due.has(booking) }
 }
 
 fn Week.step(edit self) {
+  proved require every booking in @bookings { booking.at > @now + 1 }
   claim @now == old @now + 1
+  claim obeys(old @runs[0].outbox.sends, @runs[0].outbox.sends, @rules)
 
   // Every strategy goes through its queue in every minute, once that minute's news is in.
   claim every run in @runs {
@@ -205,6 +267,26 @@ pub fn Week.set_rules(edit self, take rules: TextingRules) {
 }
 
 pub fn Week.text_by_hand(edit self, id: Size) {
+  spec was = old @runs[0].outbox
+  spec message = was.messages[id]
+  spec today = was.budget.days[(old @now) / 1440]
+
+  // It's sent and counted just when the update can still be texted, and today's money can pay.
+  claim if message.status == :waiting
+      and message.texted_at is none
+      and @now + 1 < message.update.expires_at()
+      and today.spent + 6 <= today.limit {
+    @runs[0].outbox.sends.last() is some(send)
+      and @runs[0].outbox.sends == was.sends + [send]
+      and (send.update, send.channel, send.at) == (message.update, Channel.text, @now)
+      and @texts_by_hand == old @texts_by_hand + 1
+  } else {
+    identical(self, old self)
+  }
+
+  // The other strategies don't send it.
+  claim @now == old @now and every i in 1..@runs.size { identical(@runs[i], (old @runs)[i]) }
+
   links = @links_at(@now)
   sent = @console().outbox.sends.size
   @runs[Int(Strategy.learned)].send(id, :text, links, @now)
@@ -218,12 +300,25 @@ pub fn Week.booked_at(self, id: Size) -> Minute? {
 }
 
 pub fn Week.book_text(edit self, id: Size) {
+  claim identical(self, Week { ..old self, bookings: @bookings })
+  claim if booking_time(@console().outbox.messages[id], @now) is some(at)
+      and (old @bookings).all(booking => booking.id != id) {
+    @bookings == old @bookings + [Booking { id, at }]
+  } else {
+    @bookings == old @bookings
+  }
+
   if @bookings.any(booking => booking.id == id) { return }
   at = booking_time(@console().outbox.messages[id], @now) else return
   @bookings.push(Booking { id, at })
 }
 
-pub fn Week.cancel_booking(edit self, id: Size) { @bookings.retain(booking => booking.id != id) }
+pub fn Week.cancel_booking(edit self, id: Size) {
+  claim identical(self, Week { ..old self, bookings: @bookings })
+  claim @bookings == (old @bookings).filter(booking => booking.id != id)
+
+  @bookings.retain(booking => booking.id != id)
+}
 
 // The page's main figure is honest. A message counts as useful just when a receipt says that it was
 // shown before it expired, and before its order moved on.
