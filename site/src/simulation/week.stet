@@ -185,6 +185,7 @@ fn Week.pass_minute(edit self) {
     @text_by_hand(booking.id)
   }
 
+  // No booking is from an earlier minute, so none has been dropped untried.
   prove every booking in old @bookings { booking.at > next or due.has(booking) }
 }
 
