@@ -35,9 +35,11 @@ It's also proved that a newer update replaces its order's waiting ones and no ot
 
 **A network that isn't answering gets at most one text an hour from the console by itself.** That's proved for every text that the console decides on, against the record of all texts to that network, including those by hand. So is when a network counts as heard from, given the console's record of check-ins. Keeping that record is only tested, and so is that trials do go out, and that texts do resume.
 
-**The console by itself never texts a stage that's set to Never.** That's proved of every send in the real week and in a rehearsal, and so is that setting the rules changes nothing else. Given the facts for a decision, it's proved that Always decides to text an offline phone just when the money, the hold-backs, a recent push and the last minute allow, and that the other strategies decide the same whatever a stage's rule or reserve. The reserve is proved to be nothing when all more urgent news is set to Never. Its size in other cases is only tested.
+**The console by itself never texts a stage that's set to Never.** That's proved of every send in a rehearsal, and of every send in the real week but the texts by hand, booked or not. So is that setting the rules changes nothing else. Given the facts for a decision, it's proved that Always decides to text an offline phone just when the money, the hold-backs, a recent push and the last minute allow, and that the other strategies decide the same whatever a stage's rule or reserve. The reserve is proved to be nothing when all more urgent news is set to Never. Its size in other cases is only tested.
 
-**A rehearsal** is proved to stop at the clock's time, and to have the draft and its budget on every day. It's worked out from a copy, in a worker that can't reach the real week. Also proved are which budgets are rehearsed and their order, the count of unannounced orders, and that the target picks the lowest budget that reaches it. The reserve and the hourly trial are proved under any rules, in rehearsals too. **That a rehearsal repeats the real week exactly is only tested,** send for send, on drawn rules, budgets and outages. So are the wasted figure, reading the target, and that no row shows an earlier draft.
+**A booked text goes in its own minute and no other, and a cancelled one never goes.** It's proved that a booking is for 15 minutes on, that an update has one at a time, and that only cancelling it or reaching its minute removes it. However far the clock moves at once, it tries just the bookings that it reaches: once each, in their own minute, after that minute's receipts and decisions, and in the order that they were made. A try, like any text by hand, is sent and counted just when the update is waiting, untexted and not in its last minute, and the day's money can pay. It never touches the other strategies. Booking, cancelling and a refused try are proved to change nothing but the bookings. **That the minutes in between run just as they would with no booking is only tested,** send for send, against a lead who watches the clock and texts by hand. So are what the entry shows, its button, and that starting over drops the bookings.
+
+**A rehearsal** is proved to stop at the clock's time, to have the draft and its budget on every day, and to send no text by hand, booked or not. It's worked out from a copy, in a worker that can't reach the real week. Also proved are which budgets are rehearsed and their order, the count of unannounced orders, and that the target picks the lowest budget that reaches it. The reserve and the hourly trial are proved under any rules, in rehearsals too. **That a rehearsal repeats the real week exactly is only tested,** send for send, on drawn rules, budgets and outages. So are the wasted figure, reading the target, and that no row shows an earlier draft.
 
 **Messages and receipts get through when there's a link,** in every minute of the week. It's proved that each is put on its way unless one random draw loses it, at odds that never change, and that it's then due in a minute unless there's congestion. When it's due and has a link, it lands. Until then it's kept, except for a text that misses its minute. That the draws lose about 4% is only tested.
 
@@ -95,7 +97,7 @@ It's also proved that a newer update replaces its order's waiting ones and no ot
 | rules/ | The phone, the outbox and the budget, with their claims |
 | city/ | The made-up customers, orders and outages, and the network with its claims |
 | console/ | What the console learns, the lead's texting rules, and how it decides |
-| simulation/ | The week that joins those, the claims that span them, the tallies and the rehearsals |
+| simulation/ | The week that joins those, the claims that span them, the bookings, the tallies and the rehearsals |
 | session.stet, views/ | The page's state, and what it draws |
 
 The page uses Stet's look, icons, data_table, dialog, menus, tabs, tooltips, list_keys and shortcuts. The comparison of strategies isn't a data_table, since it's four bars in a fixed order. There are no toasts, since each action shows its result where it's taken. Stet has no part for charts here, so those are drawn by hand.
