@@ -21,33 +21,51 @@ The page opens on Tuesday morning, with a day of habits learned. Pause it, speed
 
 ## The rules, and what's proved
 
-These are proved of the whole simulated week, for every seed, every strategy and any texting rules, and of every rehearsal, whatever the lead does and whatever the network loses or delays. Each is judged by the time on the page's clock, so nothing can be backdated.
+The proofs cover the whole simulated week and every rehearsal, for any customers, outages and texting rules, and whatever the network loses or delays. They go by the time on the page's clock, so nothing can be backdated. "Where the proofs stop", below, applies to all of them.
+
+### For the console and the three other strategies
 
 | Rule | What's proved |
 |-|-|
-| A phone never displays an older update for an order after a newer one. | That, in whatever order messages land. A phone shows only what was sent to it, nothing twice and nothing that has expired, and does show any other update that reaches it. Nothing is wiped from its screen. No text ever lands expired, or after newer news is on the screen. One may repeat a push, and is then hidden. |
-| Expired messages are never sent. | Every send is made after its update came in, before it expires and before its order moves on. A waiting message expires in just the minute that its time is up. The outbox refuses a send only if the message has expired or is no longer waiting, or if it's a text that has been sent already, would land too late or can't be paid for. |
-| Text spending never exceeds the budget. | Each day's bill is just what that day's texts cost, and is within its limit. No update is paid for twice. From today on, every strategy's limit is the chosen budget, or what's already been spent if that's more. Only setting the budget moves a limit. |
-| A message counts as confirmed only when its receipt comes back. | A confirmed message was sent, then shown on its own customer's phone by that channel, and then heard of. No handler or task confirms one with anything but a receipt that the network returned. The network returns none from a phone that has no link, and each one that it returns leaves its message confirmed. A receipt changes no other message, and a confirmed message never changes again. |
-| "Arrived while useful" is honest. | Every update that has come in is in the outbox, once. It counts as useful just when its receipt says that it was shown before it expired and before its order moved on, and as a push or a text by that receipt's channel. A tally counts the messages that it's given exactly, and its percentage rounds down. |
+| A phone never displays an older update for an order after a newer one. | It holds in whatever order messages land. A phone shows only what was sent to it, nothing twice and nothing that has expired. It shows any other update that reaches it, and nothing is wiped from its screen. No text lands expired, or after newer news is on the screen. |
+| Expired messages are never sent. | An update is sent only once it has come in, and before it expires or its order moves on. It expires in just the minute that its time is up. A send is refused only if the update is no longer waiting, or if it's a text that has gone already, would land too late or can't be paid for. |
+| Text spending never exceeds the budget. | Each day's bill is just what its texts cost, and is within its limit. No update is paid for twice. From today on, the limit is the chosen budget, or what's already been spent if that's more. Only setting the budget moves it. |
+| A message counts as confirmed only when its receipt comes back. | A confirmed message was sent, then shown on its own customer's phone, and then the network brought its receipt back. Every receipt that comes back leaves its own message confirmed, and changes no other. A confirmed message never changes again. |
+| "Arrived while useful" is honest. | An update counts as useful just when its receipt says that it was shown before it expired, and before its order moved on. The receipt also says whether it counts as a push or a text. Counts are exact, and percentages round down. |
+| No update is overlooked. | Each is queued once, and replaces its own order's waiting updates and no others. Every waiting update is decided on in every minute, and whatever is chosen for sending is sent, unless it's refused as above. |
+| Messages and receipts get through when there's a link. | Each sets off unless one random draw loses it, at odds that never change. It's due a minute later, unless there's congestion. When it's due, it lands if its link carries it. No receipt comes from a phone with no link. **Only tested:** when a phone has a link, what that link carries, that pushes and receipts wait for one, and that the draws lose about 4%. |
+| An outage lasts as long as you asked. | A new outage covers just those minutes. What it does to the phones' links is only tested. |
 
-It's also proved that a newer update replaces its order's waiting ones and no others, that every strategy decides on every waiting update in every minute, that whatever a strategy decides to send is put to the outbox, and that each text that the console pays for by itself leaves its reserve for more urgent news. Estimating the reserve is only tested, and a text by hand may spend it. A new outage covers just the minutes that were asked for, but what it does to the phones' links is only tested.
+### For the console alone
 
-**A network that isn't answering gets at most one text an hour from the console by itself.** That's proved for every text that the console decides on, against the record of all texts to that network, including those by hand. So is when a network counts as heard from, given the console's record of check-ins. Keeping that record is only tested, and so is that trials do go out, and that texts do resume.
+- **It keeps money back for more urgent news.** Each text that it pays for by itself is proved to leave that reserve, and the reserve to be nothing when all more urgent news is set to Never. Its size in other cases is only tested. A text by hand may spend it.
+- **It sends at most one text an hour to a network that isn't answering.** That's proved, counting every earlier text to that network, including those by hand. So is that a receipt or a recorded check-in counts as an answer. Recording the check-ins is only tested, and so is that the hourly trial does go out, and that texts do resume.
+- **It never texts a stage that's set to Never.** That's proved of every text but those by hand, booked or not. So is that setting the rules changes nothing else, and that the other strategies ignore a stage's rule and reserve.
+- **With Always, it texts an offline phone whatever the forecast.** It's proved to decide so unless the money, a hold-back, a recent push or an earlier text stops it, or the update is in its last minute.
 
-**The console by itself never texts a stage that's set to Never.** That's proved of every send in a rehearsal, and of every send in the real week but the texts by hand, booked or not. So is that setting the rules changes nothing else. Given the facts for a decision, it's proved that Always decides to text an offline phone just when the money, the hold-backs, a recent push and the last minute allow, and that the other strategies decide the same whatever a stage's rule or reserve. The reserve is proved to be nothing when all more urgent news is set to Never. Its size in other cases is only tested.
+### Booked texts and rehearsals
 
-**A booked text goes in its own minute and no other, and a cancelled one never goes.** It's proved that a booking is for 15 minutes on, that an update has one at a time, and that only cancelling it or reaching its minute removes it. However far the clock moves at once, it tries just the bookings that it reaches: once each, in their own minute, after that minute's receipts and decisions, and in the order that they were made. A try, like any text by hand, is sent and counted just when the update is waiting, untexted and not in its last minute, and the day's money can pay. It never touches the other strategies. Booking, cancelling and a refused try are proved to change nothing but the bookings. **That the minutes in between run just as they would with no booking is only tested,** send for send, against a lead who watches the clock and texts by hand. So are what the entry shows, its button, and that starting over drops the bookings.
+**A booked text goes in its own minute and no other, and a cancelled one never goes.** It's proved that:
 
-**A rehearsal** is proved to stop at the clock's time, to have the draft and its budget on every day, and to send no text by hand, booked or not. It's worked out from a copy, in a worker that can't reach the real week. Also proved are which budgets are rehearsed and their order, the count of unannounced orders, and that the target picks the lowest budget that reaches it. The reserve and the hourly trial are proved under any rules, in rehearsals too. **That a rehearsal repeats the real week exactly is only tested,** send for send, on drawn rules, budgets and outages. So are the wasted figure, reading the target, and that no row shows an earlier draft.
+- A booking is for 15 minutes on, and an update has one at a time. Only cancelling it or reaching its minute removes it.
+- However far the clock jumps, each booking gets one try, in its own minute, after that minute's receipts and decisions. Those for the same minute go in the order that they were made. A cancelled one gets no try.
+- The text then goes, and counts as by hand, just when its update is waiting, untexted and not in its last minute, and the day's money can pay. The other strategies don't send it.
+- Booking, cancelling and a refused try change nothing but the bookings.
 
-**Messages and receipts get through when there's a link,** in every minute of the week. It's proved that each is put on its way unless one random draw loses it, at odds that never change, and that it's then due in a minute unless there's congestion. When it's due and has a link, it lands. Until then it's kept, except for a text that misses its minute. That the draws lose about 4% is only tested.
+It's only tested that a booking has no effect while it waits, and that starting over drops it. The first test compares every send with a week in which the same texts are sent by hand.
 
-**Checked by the compiler,** from package.stet and app.stet: only city/network.stet can make a phone or get a receipt from one, only simulation/run.stet can make an outbox or confirm a message, only session.stet's `set_daily_limit` can move the week's budget, and only the files of the slider and of "Use this" can call that. Only the second can set the texting rules.
+**A rehearsal** is proved to keep to the rules and the budget that it's given, to stop at the clock's time, and to send no text by hand, booked or not. It runs on a copy, so it can't change the real week. Also proved are the list of budgets to rehearse, the count of unannounced orders, and that a target picks the lowest budget that reaches it.
 
-**Where the proofs stop.** They would allow a console that always decided against a text, since gathering the facts for a decision is only tested. They take the price of a text and each stage's lifetime as given. They don't cover a call that panics, and a bad index is caught by a check at run time. Starting over replaces the whole week, bills and all. The claim about handlers relies on Stet's model of a page, which is experimental.
+It's only tested that each row is rehearsed with its own budget and the current draft, and that a rehearsal repeats the real week exactly, send for send. The wasted figure and reading the target are only tested too.
 
-**Only tested:** that the most urgent news is decided first; that messages don't get through when there's no link, and that a push's receipt needs data; that the slider and "Use this" pass on their values, and that a new week starts with them; the forecasts; noticing an outage; which messages go into each figure; and all that the page draws. Page tests read the figures, lists and charts back, and compare them with a recount or with answers worked out by hand. One test finds that the console beats the three other strategies over three whole weeks, at ₦600 a day and with no outages.
+### Where the proofs stop
+
+- **The controls are only tested.** No proof says that a button, a key or the slider does what it says and no more. To the proofs, a text by hand, a booking or a new budget is whatever the page asks for in your name. Starting over replaces the whole week, bills and all, and that it keeps your budget and rules is only tested.
+- **All that the page draws is only tested,** and so is which messages go into each figure. Page tests read the figures, lists and charts back, and compare them with a recount or with answers worked out by hand.
+- **The facts behind a decision are only tested,** such as the forecasts, the hold-back for one phone and noticing an outage. So is that the most urgent news is decided first. The proofs would allow a console that never chose to text. One test finds that it beats the three other strategies over three whole weeks, at ₦600 a day and with no outages.
+- **They take as given** the price of a text, and each stage's lifetime and urgency. They don't cover a call that panics, and a bad index is caught by a check at run time. That the page confirms only with the network's receipts relies on Stet's model of a page, which is experimental.
+
+The compiler also limits which files can do what, from package.stet and app.stet. Only city/network.stet can make a phone or get a receipt from one, and only simulation/run.stet can make an outbox or confirm a message. The budget can be set only from session.stet and the files of the slider and of "Use this", and the texting rules only from session.stet and the file of "Use this".
 
 ## The other rules
 
