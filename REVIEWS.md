@@ -33,3 +33,36 @@ These slips were planted together in a copy, and `stet prove` passed it. README.
 - Booking a text raises the budget and resets the texting rules, from inside session.stet. README.md said that only the slider and "Use this" could.
 - Skipping ahead sends a text "by hand" that nobody asked for.
 - A rehearsal's row is worked out with another budget, and other rules, than those it's shown under.
+
+## 2027-01-09, a second review, of aa1a107
+
+**Two small bugs were found,** both in the counts that a bar shows. Neither touches the money, the messages or the spec's four rules.
+
+### Bugs
+
+Both were seen in the built page in Chromium, in week 1, from the page as it opens on Tuesday at 11:00. The right answer comes from README.md: "Point at a bar, or Tab to it, for its counts."
+
+1. **A bar's counts go out of date while you point at it.**
+   - **Input:** Pause, and scroll to "What arrived while it was useful". Press Play, point at the 11:00 bar, and stay on it until 11:30, which takes 15 seconds.
+   - **Right answer:** "11:00: 6 in time by push, 5 in time by text, 11 waiting". That's what the bar draws, and what you get by pointing away and back.
+   - **What it did:** It still said "11:00: 1 waiting", under a bar of 22 updates, even with the pointer moving about on the bar. At Fast, the 13:00 bar said "no updates" when it had 15. The comparison's bars do the same. The page opens playing, and nothing says that the counts are old.
+2. **Tabbing to a bar shows no counts if the page has to scroll to reach it.**
+   - **Input:** In a window of 1280 by 800, press P to pause. Then press Tab until the bar of "This console", in "Would something simpler do?", has the focus.
+   - **Right answer:** "231 in time by push, 102 in time by text, 173 replaced, 59 expired, 19 waiting", as the three bars below it show theirs.
+   - **What it did:** The page scrolled to the bar, and showed no counts. They came only after Tab and then Shift+Tab. At least one bar was missed like this in each of five windows, from 390 to 1920 pixels wide. Going backward, so were an outage's bar and the 07:00 bar.
+
+### For the owner to decide
+
+1. **On a touch screen, scrolling can change the budget.** At 390 pixels wide, a swipe up the page that began on the slider took the budget from ₦600 to ₦1,620, and another took it to ₦0. Any plain slider does this in Chromium, so it isn't counted as a bug. But here the new budget is in force at once. Should a scroll leave it alone?
+2. **A tap on a bar shows no counts,** so they can't be read by touch. Should it? This and the swipe were tried with Chromium's simulated touch, and not on a real phone.
+3. **Lesser news can take the last money from a rider who's already waiting.** Slide to ₦1,200, replay week 1, and go to Sunday 19:51. Aisha's "Rider arriving" #1662 comes in and waits for her phone, while "Delivered" #1639 is texted. At 19:55 there's no money for Aisha, and her update expires. README.md gives this rule. It happened once in that week, and never at ₦600 or ₦900. Should the reserve cover urgent news that's waiting?
+
+### What was tried
+
+The first review recounted the simulation, so this one looked at what the page shows of it.
+
+- **About 12,000 random clicks, double clicks and keys,** at three widths. After each, the figures, the phones, the queue, the slider and the comparison agreed with one another, and nothing panicked.
+- **A week with three overlapping outages,** played at Fast, ended just as it did when skipped. A recount of its 3,360 log rows matched the figures, the spending, the log's outcome filter, all 210 half-hour bars and the bars of the outages' reports.
+- **60 more weeks** by "Try another week", each to its end, with no panic and little growth in memory.
+- **Odd moments:** twelve outages at once, one started in the week's last minute and then rehearsed, the keys when nothing has the focus, and a drag out of a dialog.
+- **Tab and Shift+Tab through the whole page,** touch, and a window 320 pixels wide.
