@@ -1,4 +1,4 @@
-import test_tabs { css }
+import test_tabs { BrowserTab, css, open_blank_tab }
 import ./helpers { paused_tab, percent_useful, twin_week, urgent_ones, was_useful }
 
 with test_tabs
@@ -42,4 +42,37 @@ test "cutting the budget to nothing stops texts at once, and from then on" {
   expect tab.texts(css("#spent .figure")) == ["₦0 of ₦0"]
   tab.type("Daily text budget", "1200")
   expect tab.texts(css("#spent .figure")) == ["₦0 of ₦1,200"]
+}
+
+const slider = "Daily text budget"
+
+fn touch_tab() -> BrowserTab {
+  tab = open_blank_tab()
+  tab.add_touch_screen()
+  tab.resize(390, 800)
+  tab.visit("/")
+  tab.click("Pause")
+  tab
+}
+
+fn spending(tab: BrowserTab) -> Text { tab.texts(css("#spent .figure"))[0] }
+
+test "a swipe up the page from either end of the slider leaves the budget alone" {
+  tab = touch_tab()
+  before = tab.bounding_box(slider)
+  x = each(2.0, before.width - 2.0)
+  tab.finger_down(slider, x, 10.0)
+  tab.finger_move(slider, x, -190.0)
+  expect tab.bounding_box(slider).y < before.y - 100.0 and spending(tab) == "₦126 of ₦600"
+  tab.finger_up()
+  expect spending(tab) == "₦126 of ₦600" and tab.value(slider) == "600"
+}
+
+test "a finger that slides along the slider sets the budget" {
+  tab = touch_tab()
+  width = tab.bounding_box(slider).width
+  tab.finger_down(slider, width / 3.0, 10.0)
+  tab.finger_move(slider, width - 2.0, 10.0)
+  tab.finger_up()
+  expect spending(tab) == "₦126 of ₦1,800" and tab.value(slider) == "1800"
 }
