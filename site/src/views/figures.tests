@@ -1,3 +1,4 @@
+import random
 import test_tabs { BrowserTab, css, open_blank_tab }
 import ./helpers { paused_tab, percent_useful, twin_week, urgent_ones, was_useful }
 
@@ -75,4 +76,106 @@ test "a finger that slides along the slider sets the budget" {
   tab.finger_move(slider, width - 2.0, 10.0)
   tab.finger_up()
   expect spending(tab) == "₦126 of ₦1,800" and tab.value(slider) == "1800"
+}
+
+// One of the slider's stops, which are ₦60 apart.
+type Stop = Int where 0 <= it <= 30
+
+type Gesture =
+  | scroll(from: Stop, to: Stop, with_second_finger: Bool)
+  | interrupted_slide(from: Stop, to: Stop)
+  | slide(from: Stop, to: Stop)
+  | tap(Stop)
+  | mouse_drag(from: Stop, to: Stop)
+  | left_key
+
+// The knob is 16 pixels wide, and stays inside the track.
+fn x_of(tab: BrowserTab, stop: Stop) -> F64 {
+  8.0 + (tab.bounding_box(slider).width - 16.0) * F64(stop) / 30.0
+}
+
+fn is_budget(tab: BrowserTab, budget: Int) -> Bool {
+  spending(tab) == "₦126 of {naira(max(budget, 126))}"
+    and tab.attribute(slider, "aria-valuetext") == naira(budget)
+}
+
+// Makes the gesture, and returns the budget that the lead means to have after it.
+fn make(tab: BrowserTab, gesture: Gesture, budget: Int) -> Int {
+  match gesture {
+    :scroll(from, to, with_second_finger) => {
+      top = tab.bounding_box(slider).y
+      tab.finger_down(slider, x_of(tab, from), 10.0)
+      expect is_budget(tab, budget)
+      tab.finger_move(slider, x_of(tab, to), -170.0)
+      if with_second_finger {
+        tab.finger_down(slider, x_of(tab, 30 - from), 10.0, finger: 2)
+        tab.finger_up(finger: 2)
+      }
+
+      tab.finger_move(slider, x_of(tab, 15), -20.0)
+      expect tab.bounding_box(slider).y < top and is_budget(tab, budget)
+      tab.finger_up()
+      tab.scroll_by(slider, 0.0, -800.0)
+      budget
+    }
+    :interrupted_slide(from, to) => {
+      tab.finger_down(slider, x_of(tab, from), 10.0)
+      tab.finger_move(slider, x_of(tab, to), 10.0)
+      tab.cancel_touch()
+      budget
+    }
+    :slide(from, to) => {
+      // It goes by the farther end, since a browser takes a short slide for a tap.
+      tab.finger_down(slider, x_of(tab, from), 10.0)
+      for stop in [if from < 15 { 30 } else { 0 }, to] {
+        tab.finger_move(slider, x_of(tab, stop), 10.0)
+      }
+
+      tab.finger_up()
+      60 * to
+    }
+    :tap(stop) => {
+      tab.finger_down(slider, x_of(tab, stop), 10.0)
+      tab.finger_up()
+      60 * stop
+    }
+    :mouse_drag(from, to) => {
+      tab.point_at(slider, x_of(tab, from), 10.0)
+      tab.pointer_down()
+      tab.point_at(slider, x_of(tab, to), 10.0)
+      expect is_budget(tab, 60 * to)
+      tab.pointer_up()
+      60 * to
+    }
+    :left_key => {
+      tab.press_in(slider, "left")
+      max(budget - 60, 0)
+    }
+  }
+}
+
+// A touch takes a real browser most of a second, so one page gets every kind, in a shuffled order.
+test "after each gesture, the budget and the slider are where the lead meant them to be" {
+  set_time_limit(3m)
+  var gestures = List<Gesture>(), rng = random.new(1)
+  for from in [0, 10, 20, 30] {
+    to = rng.below(31)
+    gestures.extend([
+      :scroll(from, to, false),
+      :scroll(from, to, true),
+      :interrupted_slide(from, to),
+      :slide(from, to),
+      :tap(from),
+      :mouse_drag(from, to),
+      :left_key,
+    ])
+  }
+
+  rng.shuffle(edit gestures)
+  tab = touch_tab()
+  var budget = 600
+  for gesture in gestures {
+    budget = make(tab, gesture, budget)
+    expect is_budget(tab, budget) and tab.value(slider) == "{budget}"
+  }
 }
