@@ -70,6 +70,7 @@ The compiler also limits which files can do what, from package.stet and app.stet
 ## The other rules
 
 - **The budget is daily,** and doesn't carry over. A cut below today's spending is allowed. Then texts stop, today's limit stays at what was spent, and the new one applies from midnight.
+- **A finger sets the budget when it's lifted,** and until then the words under the slider say what it will be. A touch that scrolls the page, or is interrupted, sets nothing, and the knob goes back. The mouse and the keys set it as they move the knob.
 - **"Useful"** means that a receipt says the update was shown before it expired, and before its order moved on. News whose receipt is lost doesn't count, even though the customer saw it. A slow receipt still counts when it comes. Percentages leave out waiting updates, and round down.
 - **The most urgent news is decided first** in each minute, and then the oldest. The reserve is for updates that are still to come, and not for those that are already waiting for a phone to wake.
 - **An outage** begins in the minute on the clock, whose messages have already landed, so it first stops those of the next. One that outlasts the week runs to Sunday midnight.

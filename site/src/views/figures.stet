@@ -1,4 +1,5 @@
 // The four figures along the top, and the budget's slider.
+import browser
 import ../rules/budget { text_price }
 import ../rules/clock { day_of }
 import ../session
@@ -23,8 +24,27 @@ pub view Figures() {
   </div>
 }
 
+// A browser moves the knob as soon as a finger lands, before it knows whether that finger will
+// scroll. So a touch only proposes a budget, which is set if it's lifted without being canceled.
+type Touching = untouched | proposing(Size) | canceled
+
 view Spending() {
+  var touching = Touching.untouched
   live today = session.week.console().outbox.budget.days[day_of(session.now)]
+  live shown = if @touching is :proposing(limit) { limit } else { session.daily_limit }
+
+  fn move_knob(limit: Size) {
+    match @touching {
+      :untouched => session.set_daily_limit(limit)
+      :proposing(_) => @touching = :proposing(limit)
+      :canceled => {}
+    }
+  }
+
+  fn end_touch(handle: EventHandle) {
+    touch = browser.event_of(handle)?.as<TouchEvent>() else panic("only a touch ends")
+    if touch.target_touches.is_empty() { @touching = :untouched }
+  }
 
   <Figure
     id="spent"
@@ -38,10 +58,17 @@ view Spending() {
       min="0"
       max="1800"
       step="60"
-      value={session.daily_limit}
-      on.input={session.set_daily_limit(value)}
+      value={@shown}
+      on.input={move_knob(value)}
+      on.touchstart={if @touching == :untouched { @touching = :proposing(session.daily_limit) }}
+      on.pointerup={if @touching is :proposing(limit) { session.set_daily_limit(limit) }}
+      on.pointercancel={if @touching != :untouched { @touching = :canceled }}
+      on.touchend={end_touch(event.handle)}
+      on.touchcancel={end_touch(event.handle)}
     />
-    if @today.limit > session.daily_limit {
+    if @shown != session.daily_limit {
+      "Lift your finger to set the budget to {naira(@shown)}."
+    } else if @today.limit > session.daily_limit {
       "That's already spent, so texts have stopped. The new budget is {naira(session.daily_limit)}."
     } else {
       "{@today.texts_left().with_noun("text", "texts")} left at {naira(text_price)}. Slide to set the budget."
