@@ -131,6 +131,10 @@ fn book(tab: BrowserTab, phone: Str, order: Int) {
   tab.click("Text in 15 min: order {order}")
 }
 
+fn step(tab: BrowserTab, minutes: Int) {
+  for _ in 0..minutes { tab.press("m") }
+}
+
 fn bookings(tab: BrowserTab) -> Text { tab.texts(css(".queue .booked")).join("") }
 
 fn spent_today(tab: BrowserTab) -> Text { tab.texts(css("#spent .figure"))[0].cut(' ').0 }
@@ -270,4 +274,23 @@ test "the keyboard books and cancels on a phone, and keeps its place as the text
   // Its receipt takes the entry away.
   for _ in 0..2 { tab.press("m") }
   expect tab.is_focused(css(".queue"))
+}
+
+test "a double click on Text in 15 min books the text" {
+  tab = paused_tab()
+  tab.click(femi)
+  tab.double_click("Text in 15 min: order 1125")
+  expect bookings(tab) == "Text booked for 11:15"
+  step(tab, 15)
+  expect tab.is_visible("Texted") and spent_today(tab) == "₦150"
+}
+
+test "a double click on Cancel cancels the text" {
+  tab = paused_tab()
+  book(tab, femi, 1125)
+  step(tab, 5)
+  tab.double_click("Cancel: order 1125")
+  expect tab.texts(css(".queue button")) == ["Text ₦6", "Text in 15 min"] and bookings(tab) == ""
+  step(tab, 15)
+  expect tab.texts(css(".queue button"))[0] == "Text ₦6" and spent_today(tab) == "₦150"
 }
