@@ -1,6 +1,8 @@
 import random
-import test_tabs { BrowserTab, css, open_blank_tab }
-import ./helpers { paused_tab, percent_useful, twin_week, urgent_ones, was_useful }
+import test_tabs { BoundingBox, BrowserTab, css, open_blank_tab, wait }
+import ./helpers {
+  paused_tab, percent_useful, skip_to_sunday_midnight, twin_week, urgent_ones, was_useful,
+}
 
 with test_tabs
 
@@ -178,4 +180,40 @@ test "after each gesture, the budget and the slider are where the lead meant the
     budget = make(tab, gesture, budget)
     expect is_budget(tab, budget) and tab.value(slider) == "{budget}"
   }
+}
+
+// Presses twice on a part of `control` that's over the slider's usual place.
+fn press_twice_over(tab: BrowserTab, control: Str, place: BoundingBox, by_touch: Bool) {
+  box = tab.bounding_box(control)
+  expect box.overlaps(place)
+  x = min(box.x + box.width, place.x + place.width) - 4.0
+  y = (max(box.y, place.y) + min(box.y + box.height, place.y + place.height)) / 2.0
+  if by_touch {
+    tab.finger_down(control, x - box.x, y - box.y)
+    tab.finger_up()
+    tab.finger_down(slider, x - place.x, y - place.y)
+    tab.finger_up()
+  } else {
+    tab.point_at(control, x - box.x, y - box.y)
+    tab.double_click(control)
+  }
+}
+
+test "the second half of a double click or tap sets no budget, when the first uncovers the slider" {
+  set_time_limit(3m)
+  by_touch = each(false, true)
+  tab = paused_tab()
+  place = tab.bounding_box(slider)
+  for control in ["Close", "Replay this week", "Try another week"] {
+    if control == "Close" { tab.click("Texting rules") } else { skip_to_sunday_midnight(tab) }
+    wait(1s)
+    press_twice_over(tab, control, place, by_touch)
+    expect tab.bounding_box(slider) == place
+    expect tab.has_text(css("#spent .figure"), " of ₦600") and tab.value(slider) == "600"
+  }
+
+  // A press of its own counts.
+  wait(1s)
+  if by_touch { tab.tap(slider) } else { tab.click(slider) }
+  expect tab.value(slider) == "900"
 }

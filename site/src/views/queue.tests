@@ -294,3 +294,28 @@ test "a double click on Cancel cancels the text" {
   step(tab, 15)
   expect tab.texts(css(".queue button"))[0] == "Text ₦6" and spent_today(tab) == "₦150"
 }
+
+type Press = click | double_click | enter | space
+
+test "each click, double click or key press on the booking button counts once, in any order" {
+  set_time_limit(120s)
+  tab = paused_tab()
+  tab.click(femi)
+  button = css(".queue .texts button:nth-child(2)")
+  var is_booked = false
+  for first in Press.all {
+    for second in Press.all {
+      // An odd number, so that each kind of press gets both to book and to cancel.
+      for press in [first, second, second] {
+        match press {
+          :click => tab.click(button)
+          :double_click => tab.double_click(button)
+          :enter | :space => tab.press_in(button, press.name)
+        }
+
+        is_booked = not is_booked
+        expect bookings(tab) == if is_booked { "Text booked for 11:15" } else { "" }
+      }
+    }
+  }
+}
