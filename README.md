@@ -71,6 +71,7 @@ The compiler also limits which files can do what, from package.stet and app.stet
 
 - **The budget is daily,** and doesn't carry over. A cut below today's spending is allowed. Then texts stop, today's limit stays at what was spent, and the new one applies from midnight.
 - **A finger sets the budget when it's lifted,** and until then the words under the slider say what it will be. A touch that scrolls the page, or is interrupted, sets nothing, and the knob goes back. The mouse and the keys set it as they move the knob.
+- **The slider ignores the second half of a double click or tap** that began on something else, such as a dialog's "Close".
 - **"Useful"** means that a receipt says the update was shown before it expired, and before its order moved on. News whose receipt is lost doesn't count, even though the customer saw it. A slow receipt still counts when it comes. Percentages leave out waiting updates, and round down.
 - **The most urgent news is decided first** in each minute, and then the oldest. The reserve is for updates that are still to come, and not for those that are already waiting for a phone to wake.
 - **An outage** begins in the minute on the clock, whose messages have already landed, so it first stops those of the next. One that outlasts the week runs to Sunday midnight.
@@ -103,6 +104,7 @@ The compiler also limits which files can do what, from package.stet and app.stet
 ## Booked texts
 
 - **"Text in 15 min"** books a text of that update for 15 minutes after the clock's time. An update has one booking at a time, and one that's cancelled can be booked again.
+- **A double click or tap** on "Text in 15 min" or "Cancel" counts as one click, and so does a triple one. Separate clicks all count, and so do keys, however quick.
 - **Until its text goes, a booking changes nothing else.** No money is set aside for it, and the console doesn't know of it. So it can be made with no money left, and the console may spend the last of the money first.
 - **It gets one try, in its own minute,** after that minute's receipts, news and the console's decisions. Bookings for the same minute go in the order that they were made, and one that's made again goes last.
 - **It's then a text by hand.** It ignores the texting rules, the reserve and the hold-backs, counts against its network, and is left out of rehearsals and the three other strategies.

@@ -10,6 +10,7 @@ import ./views/figures { Figures }
 import ./views/inspector { Inspector }
 import ./views/outage_reports { OutageReports }
 import ./views/overlays { OverlayDialog }
+import ./views/second_press { note_lift_elsewhere }
 import ./views/timeline { Timeline }
 import ./views/top_bar { TopBar }
 import ./views/verdict { Verdict }
@@ -31,6 +32,7 @@ view Page() {
   <div
     class="dark"
     on.keydown={if @listener.press(event, commands) is some(shortcut) { perform(shortcut) }}
+    on.pointerup={note_lift_elsewhere(event)}
   >
     <TopBar/>
     <main>

@@ -5,6 +5,7 @@ import ../rules/clock { day_of }
 import ../session
 import ../simulation/tally { Tally, count_without_receipt, urgent_tally }
 import ./marks { naira, percent_text }
+import ./second_press { is_stray_click, is_stray_tap, note_lift_on_slider }
 
 pub view Figures() {
   live all = Tally(session.messages)
@@ -41,6 +42,11 @@ view Spending() {
     }
   }
 
+  fn lift(event: PointerEvent) {
+    note_lift_on_slider(event)
+    if @touching is :proposing(limit) { session.set_daily_limit(limit) }
+  }
+
   fn end_touch(handle: EventHandle) {
     touch = browser.event_of(handle)?.as<TouchEvent>() else panic("only a touch ends")
     if touch.target_touches.is_empty() { @touching = :untouched }
@@ -60,8 +66,10 @@ view Spending() {
       step="60"
       value={@shown}
       on.input={move_knob(value)}
+      on.mousedown={if is_stray_click(event) { event.prevent_default() }}
+      on.pointerdown={if is_stray_tap(event) { @touching = :canceled }}
       on.touchstart={if @touching == :untouched { @touching = :proposing(session.daily_limit) }}
-      on.pointerup={if @touching is :proposing(limit) { session.set_daily_limit(limit) }}
+      on.pointerup={lift(event)}
       on.pointercancel={if @touching != :untouched { @touching = :canceled }}
       on.touchend={end_touch(event.handle)}
       on.touchcancel={end_touch(event.handle)}

@@ -109,7 +109,7 @@ view Bookings() {
     <p>
       <b>"“Text in {booking_delay} min”"</b>
       " gives a phone a little longer to wake. Nothing is billed or set aside until then, and the "
-      "console carries on as usual. You can cancel, and book again."
+      "console carries on as usual. You can cancel, and book again. A double click counts as one."
     </p>
     <p>
       <b>"It goes in its minute,"</b>

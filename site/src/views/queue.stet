@@ -71,11 +71,17 @@ view TextLater(id: Size, message: Message) {
   live booked_at = session.week.booked_at(id)
   live label = if @booked_at is none { "Text in {booking_delay} min" } else { "Cancel" }
 
+  fn press(click_count: Int) {
+    // The second half of a double click would undo the first. A key's count is 0.
+    if click_count > 1 { return }
+    if @booked_at is none { session.book_text(id) } else { session.cancel_booking(id) }
+  }
+
   <button
     class="small"
     aria-label="{@label}: order {message.update.order}"
     aria-disabled={@booked_at is none and booking_time(message, session.now) is none}
-    on.click={if @booked_at is none { session.book_text(id) } else { session.cancel_booking(id) }}
+    on.click={press(event.click_count)}
   >
     {@label}
   </button>
