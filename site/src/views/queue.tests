@@ -319,3 +319,29 @@ test "each click, double click or key press on the booking button counts once, i
     }
   }
 }
+
+test "a booking says so while there's no money for it, and goes if the money comes back" {
+  tab = paused_tab()
+  book(tab, femi, 1125)
+  tab.type("Daily text budget", "0")
+  expect bookings(tab) == "Text booked for 11:15, but there's no money for it now"
+  step(tab, 10)
+  tab.type("Daily text budget", "600")
+  expect bookings(tab) == "Text booked for 11:15"
+  step(tab, 5)
+  expect tab.is_visible("Texted") and bookings(tab) == "" and spent_today(tab) == "₦150"
+}
+
+test "a booking that's dropped for lack of money says so, and isn't tried again" {
+  tab = paused_tab()
+  book(tab, femi, 1125)
+  tab.type("Daily text budget", "0")
+  step(tab, 15)
+  expect bookings(tab) == "Not texted at 11:15: there was no money" and spent_today(tab) == "₦126"
+  tab.type("Daily text budget", "600")
+  step(tab, 1)
+  expect tab.texts(css(".queue button")) == ["Text ₦6", "Text in 15 min"]
+  expect bookings(tab) == "Not texted at 11:15: there was no money"
+  tab.click("Text in 15 min: order 1125")
+  expect bookings(tab) == "Text booked for 11:31"
+}
