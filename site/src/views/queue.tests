@@ -1,4 +1,6 @@
+import random
 import test_tabs { BrowserTab, becomes_true, css, wait }
+import ../city/city { Carrier }
 import ./helpers { paused_tab, row_figures, skip_to_sunday_midnight, tab_to, twin_week, use_rules }
 
 with test_tabs
@@ -344,4 +346,89 @@ test "a booking that's dropped for lack of money says so, and isn't tried again"
   expect bookings(tab) == "Not texted at 11:15: there was no money"
   tab.click("Text in 15 min: order 1125")
   expect bookings(tab) == "Text booked for 11:31"
+}
+
+// What the lead would write down of a booking, if she watched the clock and the money herself.
+type Note = booked(at: Int) | missed(at: Int)
+
+fn words_for(note: Note?, message: Message, can_pay: Bool) -> Text {
+  if message.texted_at is not none { return "" }
+  match note {
+    some(:booked(at)) if can_pay => "Text booked for {time_text(at)}"
+    some(:booked(at)) => "Text booked for {time_text(at)}, but there's no money for it now"
+    some(:missed(at)) => "Not texted at {time_text(at)}: there was no money"
+    none => ""
+  }
+}
+
+test "whatever the lead does, each entry says what will become of its booking, or what did" {
+  set_time_limit(3m)
+  phone = each(22, 46)
+  var rng = random.new(phone), week = twin_week(), notes = Map<Size, Note>()
+  tab = paused_tab()
+
+  // In a blackout, updates wait long enough for several things to happen to them.
+  for target in ["Break all networks", "Blackout", css("#phone-{phone}")] { tab.click(target) }
+  week.start_outage(Carrier.all, :blackout, 180)
+  var all_said = ""
+  for _ in 0..60 {
+    ids = week.console().outbox.waiting_for(phone)
+    id = ids[rng.below(ids.size)]
+    message = week.console().outbox.messages[id]
+    order = message.update.order
+    match (rng.below(10), notes.get(id)) {
+      (0, some(:booked(_))) if message.texted_at is none => {
+        tab.click("Cancel: order {order}")
+        _ = notes.swap_remove(id)
+      }
+      (0..=2, none | some(:missed(_))) if message.is_textable(week.now + 15) => {
+        tab.click("Text in 15 min: order {order}")
+        notes[id] = :booked(week.now + 15)
+      }
+      (3, some(_)) if not tab.is_disabled("Text ₦6: order {order}") => {
+        tab.click("Text ₦6: order {order}")
+        week.text_by_hand(id)
+      }
+      (4..=6, _) => {
+        limit = [0, 0, 180, 600][rng.below(4)]
+        tab.type("Daily text budget", "{limit}")
+        week.set_daily_limit(limit)
+      }
+      else => for _ in 0..4 {
+        step(tab, 1)
+        week.run_until(week.now + 1)
+        for due, note in copy notes {
+          if note != :booked(week.now) { continue }
+          week.text_by_hand(due)
+          notes[due] = :missed(week.now)
+        }
+      }
+    }
+
+    outbox = week.console().outbox
+    can_pay = outbox.budget.days[1].spent + 6 <= outbox.budget.days[1].limit
+    expected =
+      outbox.waiting_for(phone).map(it => words_for(notes.get(it), outbox.messages[it], can_pay))
+    expect tab.texts(css(".queue .booked")) == expected
+    all_said += bookings(tab)
+  }
+
+  expect all_said.contains("no money for it now") and all_said.contains("there was no money")
+}
+
+test "the notice of no money outlasts a look at another phone, but not these" {
+  tab = paused_tab()
+  book(tab, femi, 1125)
+  tab.type("Daily text budget", "0")
+  step(tab, 15)
+  tab.type("Daily text budget", "600")
+  for phone in [zainab, femi] { tab.click(phone) }
+  expect bookings(tab) == "Not texted at 11:15: there was no money"
+  labels: List<Text> = each(
+    ["Text in 15 min: order 1125", "Cancel: order 1125"],
+    ["Text ₦6: order 1125"],
+    ["Start over", "Replay this week"],
+  )
+  for label in labels { tab.click(label) }
+  expect tab.texts(css(".queue .title")) == ["Packed #1125"] and bookings(tab) == ""
 }
