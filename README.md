@@ -108,7 +108,9 @@ The compiler also limits which files can do what, from package.stet and app.stet
 - **Until its text goes, a booking changes nothing else.** No money is set aside for it, and the console doesn't know of it. So it can be made with no money left, and the console may spend the last of the money first.
 - **It gets one try, in its own minute,** after that minute's receipts, news and the console's decisions. Bookings for the same minute go in the order that they were made, and one that's made again goes last.
 - **It's then a text by hand.** It ignores the texting rules, the reserve and the hold-backs, counts against its network, and is left out of rehearsals and the three other strategies.
-- **It's dropped, at no cost and with no notice,** if by then its update has been confirmed, replaced or texted, or the day's budget can't pay. It doesn't pass to the news that replaced its update. The entry stops showing a booking as soon as the update is texted.
+- **It's dropped, at no cost,** if by then its update has been confirmed, replaced or texted, or the day's budget can't pay. It doesn't pass to the news that replaced its update. The entry stops showing a booking as soon as the update is texted.
+- **While today's money can't pay for one text,** a booked entry adds "but there's no money for it now". It goes by today even if the booking is for after midnight.
+- **One that's dropped for lack of money leaves a notice,** as in "Not texted at 11:15: there was no money", and isn't tried again. That stays until the update is booked again, is texted or stops waiting, or you start over. Cancelling the new booking doesn't bring it back. A booking that ends in any other way leaves none.
 - **A text that could never go can't be booked.** The button is disabled once the update has been texted, or has 16 minutes or less left, since no text is sent in an update's last minute.
 
 ## The code

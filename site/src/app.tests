@@ -55,7 +55,7 @@ test "the guide explains a booked text" {
   tab = open_tab("/")
   tab.click("How it works")
   expect tab.texts(css("#guide-bookings b"))
-    == ["“Text in 15 min”", "It goes in its minute,", "It's dropped,"]
+    == ["“Text in 15 min”", "It goes in its minute,", "It's dropped,", "If there's no money,"]
 }
 
 test "a key opens the texting rules, and the clock's keys do nothing until they're closed" {

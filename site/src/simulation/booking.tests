@@ -52,11 +52,22 @@ test "the last of the money goes to the first booking, and one that's made again
   week.book_text(0)
   week.run_until(615)
   expect texts(week) == [(2, 615), (1, 615)] and week.bookings == []
+  expect [0, 1, 2].map(id => week.unpaid_at(id)) == [some(615), none, none]
 
   // The one that went without isn't tried again.
   week.set_daily_limit(600)
   week.run_until(700)
   expect texts(week).size == 2 and week.texts_by_hand == 2
+}
+
+test "a notice of no money stays until the update stops waiting, and a refused booking leaves it" {
+  var week = sleepers([(0, :arriving, 600)], 0)
+  week.book_text(0)
+  week.run_until(624)
+  week.book_text(0)
+  expect week.booked_at(0) is none and week.unpaid_at(0) == 615
+  week.run_until(625)
+  expect week.unpaid_at(0) is none
 }
 
 test "a booking needs money only in its own minute, which may be tomorrow's" {
@@ -131,13 +142,17 @@ test "a text can be booked for the week's last minute, and no later" {
 }
 
 // The lead as she was before there were bookings, who keeps notes and watches the clock.
-type Watcher { week: Week, notes: List<(Size, Int)> = [] }
+type Watcher { week: Week, notes: List<(Size, Int)> = [], went_without: Map<Size, Int> = Map() }
 
 fn Watcher.wait(edit self, minutes: Int) {
   for _ in 0..minutes {
     @week.run_until(@week.now + 1)
     for (id, at) in @notes {
-      if at == @week.now { @week.text_by_hand(id) }
+      if at != @week.now { continue }
+      today = @week.console().outbox.budget.days[0]
+      has_time = @week.console().outbox.messages[id].update.expires_at() > at + 1
+      if has_time and today.limit - today.spent < 6 { @went_without[id] = at }
+      @week.text_by_hand(id)
     }
   }
 }
@@ -169,6 +184,9 @@ fn meddle(edit week: Week, edit watcher: Watcher, meddling: Meddling) {
       week.book_text(id)
       if not watcher.notes.any(note => note.0 == id and note.1 > week.now) {
         watcher.notes.push((id, week.now + 15))
+        if week.console().outbox.messages[id].update.expires_at() > week.now + 16 {
+          _ = watcher.went_without.swap_remove(id)
+        }
       }
     }
     :cancel(which) => for id in chosen_ids(week, which) {
@@ -205,6 +223,11 @@ test "a week with bookings is the week of a lead who watches the clock and texts
     week.run_until(week.now + pause)
     watcher.wait(pause)
     expect week.texts_by_hand == watcher.week.texts_by_hand
+    for id, message in watcher.week.console().outbox.messages {
+      is_still_due = message.status == :waiting and message.texted_at is none
+      expect week.unpaid_at(id) == if is_still_due { watcher.went_without.get(id) } else { none }
+    }
+
     for i, run in week.runs {
       twin = watcher.week.runs[i]
       expect run.outbox.sends == twin.outbox.sends and run.outbox.messages == twin.outbox.messages

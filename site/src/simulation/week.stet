@@ -23,6 +23,8 @@ pub type Week {
   pub readonly runs: List<Run>,
   pub readonly texts_by_hand: Size = 0,
   pub readonly bookings: List<Booking> = [],
+  // The bookings that were dropped for lack of money, and haven't been made again.
+  unpaid: List<Booking> = [],
   is_rehearsal: Bool = false,
 }
   // There's a run for each strategy, in the order that they're listed. A rehearsal has only the
@@ -162,7 +164,8 @@ spec fn was_tried(booking: Booking) -> Bool {
 }
 
 // A booked text gets one try, after the minute's receipts and decisions. The outbox refuses it if
-// the update is no longer waiting or has been texted, or if the money has gone.
+// the update is no longer waiting or has been texted, or if the money has gone. Only the last leaves
+// the update still awaiting its text.
 fn Week.pass_minute(edit self) {
   claim @now == old @now + 1
 
@@ -183,6 +186,7 @@ fn Week.pass_minute(edit self) {
     invariant @now == next and every done in due[..i] { was_tried(done) }
 
     @text_by_hand(booking.id)
+    if @awaits_text(booking.id) { @unpaid.push(booking) }
   }
 
   // No booking is from an earlier minute, so none has been dropped untried.
@@ -300,8 +304,19 @@ pub fn Week.booked_at(self, id: Size) -> Minute? {
   @bookings.first_where(booking => booking.id == id)?.at
 }
 
+// When a message's booked text was dropped for lack of money, for as long as that still matters.
+pub fn Week.unpaid_at(self, id: Size) -> Minute? {
+  if not @awaits_text(id) { return none }
+  @unpaid.first_where(booking => booking.id == id)?.at
+}
+
+fn Week.awaits_text(self, id: Size) -> Bool {
+  message = @console().outbox.messages[id]
+  message.is_waiting() and message.texted_at is none
+}
+
 pub fn Week.book_text(edit self, id: Size) {
-  claim identical(self, Week { ..old self, bookings: @bookings })
+  claim identical(self, Week { ..old self, bookings: @bookings, unpaid: @unpaid })
   claim if booking_time(@console().outbox.messages[id], @now) is some(at)
       and (old @bookings).all(booking => booking.id != id) {
     @bookings == old @bookings + [Booking { id, at }]
@@ -312,6 +327,7 @@ pub fn Week.book_text(edit self, id: Size) {
   if @bookings.any(booking => booking.id == id) { return }
   at = booking_time(@console().outbox.messages[id], @now) else return
   @bookings.push(Booking { id, at })
+  @unpaid.retain(booking => booking.id != id)
 }
 
 pub fn Week.cancel_booking(edit self, id: Size) {

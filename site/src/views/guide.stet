@@ -121,6 +121,11 @@ view Bookings() {
       " at no cost, if the update has been confirmed, replaced or texted by then, or the day's money "
       "has gone."
     </p>
+    <p>
+      <b>"If there's no money,"</b>
+      " a booked entry warns you. If its text is then dropped, it says so until the update is booked "
+      "again, is texted or stops waiting. The text isn't tried again."
+    </p>
     <p class="hint">
       "You can't book a text that would land too late. Starting over drops your bookings."
     </p>

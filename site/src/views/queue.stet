@@ -61,13 +61,13 @@ view Entry(id: Size, message: Message) {
       >
         if message.texted_at is none { "Text {naira(text_price)}" } else { "Texted" }
       </button>
-      <TextLater id={id} message={message}/>
+      <TextLater id={id} message={message} has_money={@facts.texts_left > 0}/>
     </div>
   </li>
 }
 
 // One button both books and cancels, and is disabled only by ARIA, so that it keeps the focus.
-view TextLater(id: Size, message: Message) {
+view TextLater(id: Size, message: Message, has_money: Bool) {
   live booked_at = session.week.booked_at(id)
   live label = if @booked_at is none { "Text in {booking_delay} min" } else { "Cancel" }
 
@@ -86,6 +86,11 @@ view TextLater(id: Size, message: Message) {
     {@label}
   </button>
   <span class="booked" role="status">
-    if @booked_at is some(at) { "Text booked for {time_text(at)}" }
+    if @booked_at is some(at) {
+      "Text booked for {time_text(at)}"
+      if not has_money { ", but there's no money for it now" }
+    } else if session.week.unpaid_at(id) is some(at) {
+      "Not texted at {time_text(at)}: there was no money"
+    }
   </span>
 }

@@ -245,7 +245,7 @@ test "a text can be booked with no money left, but not for an update's last minu
   tab.type("Daily text budget", "0")
   expect tab.has_text(css(".queue"), "17 min left") and tab.is_disabled("Text ₦6: order 1095")
   tab.click("Text in 15 min: order 1095")
-  expect bookings(tab) == "Text booked for 12:46"
+  expect bookings(tab) == "Text booked for 12:46, but there's no money for it now"
   tab.press("m")
   tab.click("Cancel: order 1095")
   expect tab.is_disabled("Text in 15 min: order 1095")
