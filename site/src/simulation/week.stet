@@ -164,8 +164,8 @@ spec fn was_tried(booking: Booking) -> Bool {
 }
 
 // A booked text gets one try, after the minute's receipts and decisions. The outbox refuses it if
-// the update is no longer waiting or has been texted, or if the money has gone. Only the last leaves
-// the update still awaiting its text.
+// the update is no longer waiting or has been texted, or if the money has gone. Only the last
+// leaves the update still awaiting its text.
 fn Week.pass_minute(edit self) {
   claim @now == old @now + 1
 
