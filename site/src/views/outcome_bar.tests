@@ -1,4 +1,5 @@
 import test_tabs { BrowserTab, css, open_tab, role, wait }
+import ./helpers { paused_tab, tab_to }
 
 with test_tabs
 
@@ -15,4 +16,18 @@ test "the counts under a resting pointer are up to date after half an hour" {
   tab.hover(bar)
   wait(15100ms)
   expect tab.texts(css(".clock")) == ["Tuesday 11:30"] and counts(tab) == [expected]
+}
+
+test "the comparison's bars show their counts when Tab scrolls the page to them" {
+  set_time_limit(3m)
+  tab = paused_tab()
+  tab.resize(each(1280, 390), 800)
+  expect tab.bounding_box(console_bar).y > 800.0
+  tab_to(tab, console_bar)
+  wait(1s)
+  expect counts(tab)
+    == ["231 in time by push, 102 in time by text, 173 replaced, 59 expired, 19 waiting"]
+  for _ in 0..3 { tab.press("tab") }
+  wait(1s)
+  expect counts(tab) == ["251 in time by push, 198 replaced, 107 expired, 28 waiting"]
 }
