@@ -31,3 +31,95 @@ test "the comparison's bars show their counts when Tab scrolls the page to them"
   wait(1s)
   expect counts(tab) == ["251 in time by push, 198 replaced, 107 expired, 28 waiting"]
 }
+
+const focused_bar = css(":is(.bar, .outcome-bar):focus")
+
+// With an outage, the page has every kind of bar.
+fn tab_with_outage() -> BrowserTab {
+  tab = paused_tab()
+  for label in ["Break all networks", "Blackout"] { tab.click(label) }
+  tab
+}
+
+// Other tests check a bar's name against a recount, and against what it draws.
+fn shows_counts_of(tab: BrowserTab, bar: Str) -> Bool { counts(tab) == [tab.name_of(bar)] }
+
+test "every kind of bar's counts keep up with it, by pointer or keyboard, until Escape" {
+  set_time_limit(3m)
+  by_pointer = each(true, false)
+  bar = each(css("#bar-2100"), css("#strategy-eager .outcome-bar"), css("#outages .outcome-bar"))
+  tab = tab_with_outage()
+  tab.click("Play")
+  if by_pointer {
+    tab.hover(bar)
+  } else {
+    tab.press("tab")
+    tab.focus(bar)
+  }
+
+  var seen = Set<Text>()
+  for _ in 0..12 {
+    wait(500ms)
+    expect shows_counts_of(tab, bar)
+    _ = seen.add(tab.name_of(bar))
+  }
+
+  expect seen.size > 2
+  tab.press("escape")
+  wait(3s)
+  expect counts(tab) == []
+}
+
+test "every bar shows its counts in the window as Tab or Shift+Tab reaches it, at any size" {
+  set_time_limit(3m)
+  (width, height) = each((1920, 1000), (1280, 400), (390, 800), (320, 240))
+  tab = tab_with_outage()
+  tab.resize(width, height)
+  tab.focus(css("#phone-47"))
+  for key in ["tab", "shift+tab"] {
+    var reached = 0
+    while reached < if key == "tab" { 6 } else { 5 } {
+      tab.press(key)
+      if tab.count(focused_bar) == 0 { continue }
+      reached += 1
+      wait(1s)
+      expect shows_counts_of(tab, focused_bar)
+      box = tab.bounding_box(role(:tooltip))
+      expect 0.0 <= box.x and box.x + box.width <= F64(width)
+      expect 0.0 <= box.y and box.y + box.height <= F64(height)
+    }
+  }
+
+  expect tab.is_focused(css("#bar-1860"))
+}
+
+test "one bar shows its counts at a time, and a tap shows none" {
+  set_time_limit(3m)
+  tab = paused_tab()
+  other = css("#strategy-push_only .outcome-bar")
+  tab.tap(console_bar)
+  wait(1s)
+  expect counts(tab) == []
+  tab.press("tab")
+  wait(1s)
+  expect shows_counts_of(tab, focused_bar)
+  tab.hover(other)
+  wait(1s)
+  expect shows_counts_of(tab, other)
+  tab.press("tab")
+  wait(1s)
+  expect shows_counts_of(tab, focused_bar)
+}
+
+test "a bar that Tab scrolls under a resting pointer doesn't take the counts from the keyboard" {
+  set_time_limit(3m)
+  tab = paused_tab()
+  tab.scroll_by(css("#useful"), 0.0, 2000.0)
+  tab.hover(css("#strategy-push_only .outcome-bar"))
+  tab.focus(css("#phone-0"))
+  wait(1s)
+  expect tab.count(css(".outcome-bar:hover")) == 0
+  tab_to(tab, console_bar)
+  wait(1s)
+  expect tab.count(css(".outcome-bar:hover")) == 1 and shows_counts_of(tab, console_bar)
+}
