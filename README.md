@@ -16,7 +16,7 @@ The page opens on Tuesday morning, with a day of habits learned. Pause it, speed
 - **Break a network** with a data outage, a blackout or congestion. The console isn't told, and has to notice.
 - **Slide the budget,** and compare the console with three simpler strategies that run on the same week. It doesn't always win.
 - **Open "Texting rules"** to choose when each stage is texted, and to rehearse the week so far at several budgets before you use them.
-- **Point at a bar,** or Tab to it, for its counts. The arrows move among the half hours.
+- **Point at a bar,** or Tab to it, for its counts, which keep up as the clock plays. Escape hides them, and the arrows move among the half hours.
 - **Open the message log** to follow any order. "How it works" has the rest, and the keys.
 
 ## The rules, and what's proved
@@ -86,6 +86,7 @@ The compiler also limits which files can do what, from package.stet and app.stet
 - **A text with no receipt** after five minutes holds back others to the same phone, until half an hour after it was sent or until that phone checks in.
 - **The network loses 4%** of messages and receipts. Each strategy has its own luck with those, so a gap of a point between two of them means little.
 - **Starting over drops the outages, the bookings and the texts by hand,** without asking. It keeps the budget and the texting rules, and applies them from Monday.
+- **One bar shows its counts at a time:** the one that the pointer or the focus came to last. Scrolling doesn't hide them. Any key hides those under the pointer, but only Escape hides those of the bar that has the focus. A tap shows none.
 - **A phone's screen mentions only what it hid today.**
 - **Picking a phone scrolls to its details** whenever the page is in one column.
 
@@ -123,4 +124,4 @@ The compiler also limits which files can do what, from package.stet and app.stet
 | simulation/ | The week that joins those, the claims that span them, the bookings, the tallies and the rehearsals |
 | session.stet, views/ | The page's state, and what it draws |
 
-The page uses Stet's look, icons, data_table, dialog, menus, tabs, tooltips, list_keys and shortcuts. The comparison of strategies isn't a data_table, since it's four bars in a fixed order. There are no toasts, since each action shows its result where it's taken. Stet has no part for charts here, so those are drawn by hand.
+The page uses Stet's look, icons, data_table, dialog, menus, tabs, tooltips, list_keys and shortcuts. A bar's counts are in a hover card, since a plain tooltip doesn't follow a change, and hides when the page scrolls. The comparison of strategies isn't a data_table, since it's four bars in a fixed order. There are no toasts, since each action shows its result where it's taken. Stet has no part for charts here, so those are drawn by hand.

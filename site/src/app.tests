@@ -58,6 +58,13 @@ test "the guide explains a booked text" {
     == ["“Text in 15 min”", "It goes in its minute,", "It's dropped,", "If there's no money,"]
 }
 
+test "the guide explains the slider and the bars" {
+  tab = open_tab("/")
+  tab.click("How it works")
+  expect tab.texts(css("#guide-controls b"))
+    == ["A finger sets the budget", "A bar shows its counts"]
+}
+
 test "a key opens the texting rules, and the clock's keys do nothing until they're closed" {
   tab = open_tab("/")
   for key in ["r", "d", "m"] { tab.press(key) }
@@ -69,20 +76,20 @@ test "a key opens the texting rules, and the clock's keys do nothing until they'
 }
 
 test "the keyboard reaches everything that has a tooltip" {
+  set_time_limit(120s)
   tab = open_tab("/")
   for label in ["Pause", "Break Glo", "Blackout", "+1 hour"] { tab.click(label) }
-  focused = css("[data-tip]:focus")
+  tipped = ":is([data-tip], .bar, .outcome-bar)"
+  focused = css("{tipped}:focus")
   var reached = Set<Text>()
   for _ in 0..120 {
     tab.press("tab")
 
     // The right arrow goes on through a group that shares a Tab stop.
-    while tab.count(focused) == 1 and reached.add(tab.attribute(focused, "data-tip") else "") {
-      tab.press("right")
-    }
+    while tab.count(focused) == 1 and reached.add(tab.name_of(focused)) { tab.press("right") }
   }
 
-  expect reached.size > 0 and reached.size == tab.count(css("[data-tip]"))
+  expect reached.size > 0 and reached.size == tab.count(css(tipped))
 }
 
 test "the page fits a phone, a tablet and a small laptop" {

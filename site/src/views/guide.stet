@@ -20,6 +20,7 @@ pub view Guide() {
     <Rules/>
     <Rehearsals/>
     <Bookings/>
+    <Controls/>
     <Promises/>
     <section>
       <h3>"Keys"</h3>
@@ -128,6 +129,20 @@ view Bookings() {
     </p>
     <p class="hint">
       "You can't book a text that would land too late. Starting over drops your bookings."
+    </p>
+  </section>
+}
+
+view Controls() {
+  <section id="guide-controls">
+    <h3>"The slider and the bars"</h3>
+    <p>
+      <b>"A finger sets the budget"</b>
+      " when you lift it from the slider. A swipe that scrolls the page leaves it as it was."
+    </p>
+    <p>
+      <b>"A bar shows its counts"</b>
+      " when you point at it or Tab to it, and they keep up with the clock. Escape hides them."
     </p>
   </section>
 }

@@ -1,5 +1,6 @@
 import ../rules/message { Outcome }
 import ../simulation/tally { Tally }
+import ./counts { WithCounts }
 
 pub fn breakdown(tally: Tally) -> Text {
   if tally.total() == 0 { return "no updates" }
@@ -10,17 +11,13 @@ pub fn breakdown(tally: Tally) -> Text {
 }
 
 pub view OutcomeBar(tally: Tally) {
-  <div
-    class="outcome-bar"
-    role="img"
-    tabindex="0"
-    aria-label={breakdown(tally)}
-    data-tip={breakdown(tally)}
-  >
-    for outcome in Outcome.all {
-      <span class="tone-{outcome.name}" style.flex-grow={tally.of(outcome)}></span>
-    }
-  </div>
+  <WithCounts counts={breakdown(tally)}>
+    <div class="outcome-bar" role="img" tabindex="0" aria-label={breakdown(tally)}>
+      for outcome in Outcome.all {
+        <span class="tone-{outcome.name}" style.flex-grow={tally.of(outcome)}></span>
+      }
+    </div>
+  </WithCounts>
 }
 
 pub view OutcomeLegend() {

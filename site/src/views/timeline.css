@@ -23,7 +23,8 @@ header :global([role="tab"]) { display: grid; justify-items: center; gap: 0; wid
   background: linear-gradient(var(--border), var(--border)) center / 100% 1px no-repeat;
 }
 
-.bar { position: relative; display: flex; flex: 1; flex-direction: column-reverse; padding-inline: 0.25%; }
+.column { flex: 1; }
+.bar { position: relative; display: flex; flex-direction: column-reverse; padding-inline: 7.5%; }
 .bar:hover { background: #fff1; }
 .bar span { background: var(--tone); }
 

@@ -7,6 +7,7 @@ import ../rules/clock { Day, day_length, day_of, days_in_week, hour, short_day_n
 import ../rules/message { Outcome }
 import ../session
 import ../simulation/tally { Tally, created_between }
+import ./counts { WithCounts }
 import ./marks { percent_text }
 import ./outcome_bar { OutcomeLegend, breakdown }
 
@@ -95,11 +96,13 @@ view Chart(start: Int) {
 view Bar(tally: Tally, from: Int, top: Int, ...div) {
   live label = "{time_text(from)}: {breakdown(tally)}"
 
-  <div class="bar" id="bar-{from}" role="img" aria-label={@label} data-tip={@label} ...>
-    for outcome in Outcome.all {
-      <span class="tone-{outcome.name}" style.height="{percent(tally.of(outcome), top)}%"></span>
-    }
-  </div>
+  <WithCounts class="column" counts={@label}>
+    <div class="bar" id="bar-{from}" role="img" aria-label={@label} ...>
+      for outcome in Outcome.all {
+        <span class="tone-{outcome.name}" style.height="{percent(tally.of(outcome), top)}%"></span>
+      }
+    </div>
+  </WithCounts>
 }
 
 // Gives each outage's label the first line that's free, so that those which overlap can all be
