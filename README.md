@@ -50,9 +50,10 @@ The proofs cover the whole simulated week and every rehearsal, for any customers
 - A booking is for 15 minutes on, and an update has one at a time. Only cancelling it or reaching its minute removes it.
 - However far the clock jumps, each booking gets one try, in its own minute, after that minute's receipts and decisions. Those for the same minute go in the order that they were made. A cancelled one gets no try.
 - The text then goes, and counts as by hand, just when its update is waiting, untexted and not in its last minute, and the day's money can pay. The other strategies don't send it.
-- Booking, cancelling and a refused try change nothing but the bookings.
+- Booking, cancelling and a refused try change nothing but the bookings, and the record of those that went unpaid.
+- A booking goes on that record if its minute ends with its update still waiting and untexted. As the clock moves, none goes on it except in its own minute, with too little money left for a text. Only booking that update again takes it off.
 
-It's only tested that a booking has no effect while it waits, and that starting over drops it. The first test compares every send with a week in which the same texts are sent by hand.
+It's only tested that a booking has no effect while it waits, and that starting over drops it. The first test compares every send with a week in which the same texts are sent by hand. What an entry says about money is only tested too, including that its notice goes once the update is texted or stops waiting.
 
 **A rehearsal** is proved to keep to the rules and the budget that it's given, to stop at the clock's time, and to send no text by hand, booked or not. It runs on a copy, so it can't change the real week. Also proved are the list of budgets to rehearse, the count of unannounced orders, and that a target picks the lowest budget that reaches it.
 
@@ -60,7 +61,7 @@ It's only tested that each row is rehearsed with its own budget and the current 
 
 ### Where the proofs stop
 
-- **The controls are only tested.** No proof says that a button, a key or the slider does what it says and no more. To the proofs, a text by hand, a booking or a new budget is whatever the page asks for in your name. Starting over replaces the whole week, bills and all, and that it keeps your budget and rules is only tested.
+- **The controls are only tested.** No proof says that a button, a key or the slider does what it says and no more, or that a scroll or a double click is told from a press. Touch has been tried only with Chromium's simulated fingers. To the proofs, a text by hand, a booking or a new budget is whatever the page asks for in your name. Starting over replaces the whole week, bills and all, and that it keeps your budget and rules is only tested.
 - **All that the page draws is only tested,** and so is which messages go into each figure. Page tests read the figures, lists and charts back, and compare them with a recount or with answers worked out by hand.
 - **The facts behind a decision are only tested,** such as the forecasts, the hold-back for one phone and noticing an outage. So is that the most urgent news is decided first. The proofs would allow a console that never chose to text. One test finds that it beats the three other strategies over three whole weeks, at ₦600 a day and with no outages.
 - **They take as given** the price of a text, and each stage's lifetime and urgency. They don't cover a call that panics, and a bad index is caught by a check at run time. That the page confirms only with the network's receipts relies on Stet's model of a page, which is experimental.

@@ -66,6 +66,8 @@ pub type Week {
   claim every booking in @bookings {
     booking.id < @runs[0].outbox.messages.size and @now < booking.at <= @now + 15
   }
+  // Each leaves time for its text to land.
+  claim every booking in @bookings { booking.at + 1 < @city.updates[booking.id].expires_at() }
   // An update has one booking at a time.
   claim every later in 0..@bookings.size {
     every earlier in 0..later { @bookings[earlier].id != @bookings[later].id }
@@ -73,6 +75,10 @@ pub type Week {
   // Only she makes or cancels a booking. Otherwise each keeps its place until its minute comes.
   claim every method except [book_text, cancel_booking] {
     @bookings == (old @bookings).filter(booking => booking.at > @now)
+  }
+  // Only booking an update again takes away the record that its text went unpaid.
+  claim every method except [book_text] {
+    every booking in old @unpaid { @unpaid.has(booking) }
   }
 
 // Any text since `before` for a stage that's set to Never was booked, for just that minute.
@@ -178,6 +184,20 @@ fn Week.pass_minute(edit self) {
       and booked.get(Week.text_by_hand.calls.size) == Booking { id, at: week.now }
   }
 
+  // No booking lapses without a word, unless its update no longer needs a text.
+  claim every booking in old @bookings {
+    message = @runs[0].outbox.messages[booking.id]
+    if booking.at == @now and message.status == :waiting and message.texted_at is none {
+      @unpaid.has(booking)
+    }
+  }
+
+  // The money is blamed only for a booking whose minute this is, and only if it has gone.
+  claim every booking in @unpaid {
+    (old @unpaid).has(booking)
+      or (old @bookings).has(booking) and booking.at == @now and is_out_of_money(@runs[0], @now)
+  }
+
   next = @now + 1
   due = @bookings.filter(booking => booking.at == next)
   @bookings.retain(booking => booking.at > next)
@@ -185,12 +205,30 @@ fn Week.pass_minute(edit self) {
   for i, booking in due {
     invariant @now == next and every done in due[..i] { was_tried(done) }
 
+    // Of those that have been tried, each that went without is on record, and nothing else is new.
+    invariant every done in due[..i] {
+      if @awaits_text(done.id) { @unpaid.has(done) }
+    }
+
+    invariant every missed in @unpaid { (old @unpaid).has(missed) or due.has(missed) }
+
+    // Once one has gone without, the money stays gone for the rest of the minute.
+    invariant @unpaid == old @unpaid or is_out_of_money(@runs[0], next)
+
+    // Its text has time to land, so only the money can stop it.
+    prove next + 1 < @runs[0].outbox.messages[booking.id].update.expires_at()
     @text_by_hand(booking.id)
+    prove if @awaits_text(booking.id) { is_out_of_money(@runs[0], next) }
     if @awaits_text(booking.id) { @unpaid.push(booking) }
   }
 
   // No booking is from an earlier minute, so none has been dropped untried.
   prove every booking in old @bookings { booking.at > next or due.has(booking) }
+}
+
+spec fn is_out_of_money(run: Run, now: Minute) -> Bool {
+  today = run.outbox.budget.days[now / 1440]
+  today.spent + 6 > today.limit
 }
 
 fn Week.step(edit self) {
@@ -320,8 +358,9 @@ pub fn Week.book_text(edit self, id: Size) {
   claim if booking_time(@console().outbox.messages[id], @now) is some(at)
       and (old @bookings).all(booking => booking.id != id) {
     @bookings == old @bookings + [Booking { id, at }]
+      and @unpaid == (old @unpaid).filter(booking => booking.id != id)
   } else {
-    @bookings == old @bookings
+    identical(self, old self)
   }
 
   if @bookings.any(booking => booking.id == id) { return }
