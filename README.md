@@ -87,7 +87,7 @@ The compiler also limits which files can do what, from package.stet and app.stet
 - **A text with no receipt** after five minutes holds back others to the same phone, until half an hour after it was sent or until that phone checks in.
 - **The network loses 4%** of messages and receipts. Each strategy has its own luck with those, so a gap of a point between two of them means little.
 - **Starting over drops the outages, the bookings and the texts by hand,** without asking. It keeps the budget and the texting rules, and applies them from Monday.
-- **One bar shows its counts at a time:** the one that the pointer or the focus came to last. Scrolling doesn't hide them. Any key hides those under the pointer, but only Escape hides those of the bar that has the focus. A tap shows none.
+- **One bar shows its counts at a time:** the one that the pointer or the focus came to last. Any key hides those under the pointer. Those of the bar that has the focus stay through scrolling, and through every key but Escape. A tap shows none.
 - **A phone's screen mentions only what it hid today.**
 - **Picking a phone scrolls to its details** whenever the page is in one column.
 
