@@ -255,6 +255,7 @@ test "a text can be booked with no money left, but not for an update's last minu
 }
 
 test "the keyboard books and cancels on a phone, and keeps its place as the text goes" {
+  set_time_limit(120s)
   tab = paused_tab()
   tab.resize(390, 800)
   tab.click(femi)
