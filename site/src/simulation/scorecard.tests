@@ -36,7 +36,7 @@ test "an order is announced by either urgent update, if that's its own and in ti
   expect count_unannounced([confirmed(news(1, :packed), :push), confirmed(delivered, :push)]) == 1
 }
 
-test "week 1 has the ticket's figures on Tuesday at 11:00" {
+test "the scorecard sums up the week as it stands when the page opens" {
   var week = Week(City(1), 600)
   week.run_until(1440 + 660)
   card = Scorecard(week.console().outbox)

@@ -1,7 +1,7 @@
 import random
 import test_tabs { BoundingBox, BrowserTab, css, open_blank_tab, wait }
 import ./helpers {
-  paused_tab, percent_useful, skip_to_sunday_midnight, twin_week, urgent_ones, was_useful,
+  paused_tab, percent_useful, skip_to_sunday_midnight, spending, twin_week, urgent_ones, was_useful,
 }
 
 with test_tabs
@@ -39,12 +39,12 @@ test "cutting the budget to nothing stops texts at once, and from then on" {
   spent = twin_week().console().outbox.budget.days[1].spent
   tab.type("Daily text budget", "0")
   tab.click("+1 hour")
-  expect spent > 0 and tab.texts(css("#spent .figure")) == ["₦{spent} of ₦{spent}"]
+  expect spent > 0 and spending(tab) == "₦{spent} of ₦{spent}"
   expect tab.has_text(css("#spent"), "The new budget is ₦0.")
   tab.click("+1 day")
-  expect tab.texts(css("#spent .figure")) == ["₦0 of ₦0"]
+  expect spending(tab) == "₦0 of ₦0"
   tab.type("Daily text budget", "1200")
-  expect tab.texts(css("#spent .figure")) == ["₦0 of ₦1,200"]
+  expect spending(tab) == "₦0 of ₦1,200"
 }
 
 const slider = "Daily text budget"
@@ -57,8 +57,6 @@ fn touch_tab() -> BrowserTab {
   tab.click("Pause")
   tab
 }
-
-fn spending(tab: BrowserTab) -> Text { tab.texts(css("#spent .figure"))[0] }
 
 test "a swipe up the page from either end of the slider leaves the budget alone" {
   tab = touch_tab()
@@ -209,7 +207,7 @@ test "the second half of a double click or tap sets no budget, when the first un
     wait(1s)
     press_twice_over(tab, control, place, by_touch)
     expect tab.bounding_box(slider) == place
-    expect tab.has_text(css("#spent .figure"), " of ₦600") and tab.value(slider) == "600"
+    expect spending(tab).ends_with(" of ₦600") and tab.value(slider) == "600"
   }
 
   // A press of its own counts.

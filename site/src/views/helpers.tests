@@ -46,8 +46,18 @@ pub fn urgent_ones(messages: [Message]) -> List<Message> {
   messages.filter(it => it.update.stage is :on_the_way | :arriving)
 }
 
+pub fn step(tab: BrowserTab, minutes: Int) {
+  for _ in 0..minutes { tab.press("m") }
+}
+
 pub fn skip_to_sunday_midnight(tab: BrowserTab) {
   for _ in 0..6 { tab.click("+1 day") }
+}
+
+// Today's spending and its limit, as in "₦126 of ₦600".
+pub fn spending(tab: BrowserTab) -> Text {
+  [figure] = tab.texts(css("#spent .figure")) else panic("there should be one such figure")
+  figure
 }
 
 // The figures in a row of "Texting rules", once the rehearsals have been worked out.

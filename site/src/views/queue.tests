@@ -1,7 +1,9 @@
 import random
 import test_tabs { BrowserTab, becomes_true, css, wait }
 import ../city/city { Carrier }
-import ./helpers { paused_tab, row_figures, skip_to_sunday_midnight, tab_to, twin_week, use_rules }
+import ./helpers {
+  paused_tab, row_figures, skip_to_sunday_midnight, spending, step, tab_to, twin_week, use_rules,
+}
 
 with test_tabs
 
@@ -28,10 +30,10 @@ test "the queue follows the chosen phone, and explains each wait" {
 
 test "a text sent by hand is paid for once, and waits for its receipt" {
   tab = paused_tab()
-  expect tab.texts(css("#spent .figure")) == ["₦126 of ₦600"]
+  expect spending(tab) == "₦126 of ₦600"
   confirmed = tab.texts(css("#confirmed .figure"))
   tab.double_click(text_button)
-  expect tab.texts(css("#spent .figure")) == ["₦132 of ₦600"]
+  expect spending(tab) == "₦132 of ₦600"
   expect tab.texts(css("#confirmed .figure")) == confirmed
   expect tab.is_disabled(text_button) and tab.is_visible("Sent, but not confirmed.")
   tab.click("Play")
@@ -50,9 +52,9 @@ test "the lead can't text by hand in an update's last minute, and is told why" {
   tab = paused_tab()
   tab.click(css("#phone-40"))
   tab.click("+1 hour")
-  for _ in 0..46 { tab.press("m") }
+  step(tab, 46)
   expect tab.has_text(css(".queue"), "2 min left") and not tab.is_disabled("Text ₦6: order 1095")
-  tab.press("m")
+  step(tab, 1)
   expect tab.has_text(css(".queue"), "Too late for a text. It would land as the update expires.")
   expect tab.is_disabled("Text ₦6: order 1095")
 }
@@ -72,9 +74,9 @@ test "a text that's held for a silent network gives the next trial, which a text
   tab.click(css("#phone-32"))
   held = "Holding back a text. Its network is not answering. The next trial is at"
   expect tab.texts(css(".queue .why")) == ["{held} 12:02.", "{held} 12:02."]
-  expect tab.texts(css("#spent .figure")) == ["₦228 of ₦1,800"]
+  expect spending(tab) == "₦228 of ₦1,800"
   tab.click("Text ₦6: order 1121")
-  expect tab.texts(css("#spent .figure")) == ["₦234 of ₦1,800"]
+  expect spending(tab) == "₦234 of ₦1,800"
   expect tab.texts(css(".queue .why"))
     == ["Sent, but not confirmed. No receipt has come back.", "{held} 13:00."]
 }
@@ -87,8 +89,8 @@ test "Always is given as the reason for a text, which goes in the next minute" {
     "Waiting for it to wake. It's 82% likely to wake in time, as it did on 1 of 1 earlier day.",
     "Paying for a text. Your rule for this stage is Always.",
   ]
-  expect tab.texts(css("#spent .figure")) == ["₦126 of ₦600"] and not tab.is_disabled(text_button)
-  tab.press("m")
+  expect spending(tab) == "₦126 of ₦600" and not tab.is_disabled(text_button)
+  step(tab, 1)
   expect tab.texts(css(".queue button"))
     == ["Text ₦6", "Text in 15 min", "Texted", "Text in 15 min"]
 }
@@ -102,7 +104,7 @@ test "Never is given as the reason for waiting, and a text by hand still goes" {
   tab.click(text_button)
   expect tab.texts(css(".queue .why"))
     == [ruled_out, "Sent, but not confirmed. No receipt has come back."]
-  expect tab.texts(css("#spent .figure")) == ["₦132 of ₦600"]
+  expect spending(tab) == "₦132 of ₦600"
   for label in ["+1 day", "Texting rules"] { tab.click(label) }
   expect tab.texts(css("#strategy-learned dl div:last-child dd")) == ["₦732"]
   expect tab.is_visible("The rehearsals leave out your 1 text by hand.")
@@ -133,13 +135,7 @@ fn book(tab: BrowserTab, phone: Str, order: Int) {
   tab.click("Text in 15 min: order {order}")
 }
 
-fn step(tab: BrowserTab, minutes: Int) {
-  for _ in 0..minutes { tab.press("m") }
-}
-
 fn bookings(tab: BrowserTab) -> Text { tab.texts(css(".queue .booked")).join("") }
-
-fn spent_today(tab: BrowserTab) -> Text { tab.texts(css("#spent .figure"))[0].cut(' ').0 }
 
 // The outcome, the last sends and the receipt's time, as the message log gives them.
 fn logged(tab: BrowserTab, order: Int, news: Str) -> List<Text> {
@@ -155,14 +151,14 @@ fn logged(tab: BrowserTab, order: Int, news: Str) -> List<Text> {
 test "a booked text isn't billed until the clock plays up to its minute" {
   tab = paused_tab()
   book(tab, femi, 1125)
-  expect bookings(tab) == "Text booked for 11:15" and spent_today(tab) == "₦126"
+  expect bookings(tab) == "Text booked for 11:15" and spending(tab) == "₦126 of ₦600"
   expect tab.texts(css(".queue button")) == ["Text ₦6", "Cancel"]
   tab.click("Play")
   wait(7100ms)
-  expect tab.texts(css(".clock")) == ["Tuesday 11:14"] and spent_today(tab) == "₦144"
+  expect tab.texts(css(".clock")) == ["Tuesday 11:14"] and spending(tab) == "₦144 of ₦600"
   expect tab.texts(css(".queue button")) == ["Text ₦6", "Cancel"]
   wait(500ms)
-  expect tab.texts(css(".clock")) == ["Tuesday 11:15"] and spent_today(tab) == "₦150"
+  expect tab.texts(css(".clock")) == ["Tuesday 11:15"] and spending(tab) == "₦150 of ₦600"
   expect tab.texts(css(".queue button")) == ["Texted", "Text in 15 min"] and bookings(tab) == ""
   expect tab.is_disabled("Text in 15 min: order 1125")
   wait(1s)
@@ -187,7 +183,7 @@ test "a booking is dropped if a push is confirmed first" {
   expect bookings(tab) == "Text booked for 11:15"
   tab.click("+1 hour")
   expect logged(tab, 1133, "Order accepted") == ["In time by push", "Push 11:10", "Tue 11:12"]
-  expect spent_today(tab) == "₦192"
+  expect spending(tab) == "₦192 of ₦600"
   tab.click("Texting rules")
   expect tab.is_visible("What happened") and tab.count(css("#left-out")) == 0
 }
@@ -207,7 +203,7 @@ test "after a cancelled booking, the week ends as it does untouched" {
 test "booking again after cancelling counts its 15 minutes from then" {
   tab = paused_tab()
   book(tab, zainab, 1124)
-  for _ in 0..10 { tab.press("m") }
+  step(tab, 10)
   for label in ["Cancel: order 1124", "Text in 15 min: order 1124"] { tab.click(label) }
   expect bookings(tab) == "Text booked for 11:25"
   tab.click("+1 hour")
@@ -223,7 +219,7 @@ test "two bookings for one minute both go" {
     expect logged(tab, order, "Packed") == ["In time by text", "Text 11:15", "Tue 11:17"]
   }
 
-  expect spent_today(tab) == "₦204"
+  expect spending(tab) == "₦204 of ₦600"
   tab.click("Texting rules")
   expect tab.texts(css("#left-out")) == ["The rehearsals leave out your 2 texts by hand."]
 }
@@ -234,19 +230,19 @@ test "starting over drops the bookings" {
   for label in ["Start over", "Replay this week"] { tab.click(label) }
   expect tab.texts(css(".queue button")) == ["Text ₦6", "Text in 15 min"] and bookings(tab) == ""
   tab.click("+1 hour")
-  expect logged(tab, 1125, "Packed")[1] == "" and spent_today(tab) == "₦192"
+  expect logged(tab, 1125, "Packed")[1] == "" and spending(tab) == "₦192 of ₦600"
 }
 
 test "a text can be booked with no money left, but not for an update's last minute" {
   tab = paused_tab()
   tab.click(css("#phone-40"))
   tab.click("+1 hour")
-  for _ in 0..31 { tab.press("m") }
+  step(tab, 31)
   tab.type("Daily text budget", "0")
   expect tab.has_text(css(".queue"), "17 min left") and tab.is_disabled("Text ₦6: order 1095")
   tab.click("Text in 15 min: order 1095")
   expect bookings(tab) == "Text booked for 12:46, but there's no money for it now"
-  tab.press("m")
+  step(tab, 1)
   tab.click("Cancel: order 1095")
   expect tab.is_disabled("Text in 15 min: order 1095")
   expect tab.is_focused("Text in 15 min: order 1095")
@@ -271,11 +267,11 @@ test "the keyboard books and cancels on a phone, and keeps its place as the text
   tab.press("space")
   expect tab.is_focused(later) and bookings(tab) == ""
   tab.press("enter")
-  for _ in 0..15 { tab.press("m") }
+  step(tab, 15)
   expect tab.is_visible("Texted") and tab.is_focused(later)
 
   // Its receipt takes the entry away.
-  for _ in 0..2 { tab.press("m") }
+  step(tab, 2)
   expect tab.is_focused(css(".queue"))
 }
 
@@ -285,7 +281,7 @@ test "a double click on Text in 15 min books the text" {
   tab.double_click("Text in 15 min: order 1125")
   expect bookings(tab) == "Text booked for 11:15"
   step(tab, 15)
-  expect tab.is_visible("Texted") and spent_today(tab) == "₦150"
+  expect tab.is_visible("Texted") and spending(tab) == "₦150 of ₦600"
 }
 
 test "a double click on Cancel cancels the text" {
@@ -295,7 +291,7 @@ test "a double click on Cancel cancels the text" {
   tab.double_click("Cancel: order 1125")
   expect tab.texts(css(".queue button")) == ["Text ₦6", "Text in 15 min"] and bookings(tab) == ""
   step(tab, 15)
-  expect tab.texts(css(".queue button"))[0] == "Text ₦6" and spent_today(tab) == "₦150"
+  expect tab.texts(css(".queue button"))[0] == "Text ₦6" and spending(tab) == "₦150 of ₦600"
 }
 
 type Press = click | double_click | enter | space
@@ -332,7 +328,7 @@ test "a booking says so while there's no money for it, and goes if the money com
   tab.type("Daily text budget", "600")
   expect bookings(tab) == "Text booked for 11:15"
   step(tab, 5)
-  expect tab.is_visible("Texted") and bookings(tab) == "" and spent_today(tab) == "₦150"
+  expect tab.is_visible("Texted") and bookings(tab) == "" and spending(tab) == "₦150 of ₦600"
 }
 
 test "a booking that's dropped for lack of money says so, and isn't tried again" {
@@ -340,7 +336,8 @@ test "a booking that's dropped for lack of money says so, and isn't tried again"
   book(tab, femi, 1125)
   tab.type("Daily text budget", "0")
   step(tab, 15)
-  expect bookings(tab) == "Not texted at 11:15: there was no money" and spent_today(tab) == "₦126"
+  expect bookings(tab) == "Not texted at 11:15: there was no money"
+  expect spending(tab) == "₦126 of ₦126"
   tab.type("Daily text budget", "600")
   step(tab, 1)
   expect tab.texts(css(".queue button")) == ["Text ₦6", "Text in 15 min"]

@@ -1,5 +1,7 @@
 import test_tabs { css, open_tab, wait }
-import ./helpers { draft, paused_tab, row_figures, skip_to_sunday_midnight, tab_to, use_rules }
+import ./helpers {
+  draft, paused_tab, row_figures, skip_to_sunday_midnight, spending, tab_to, use_rules,
+}
 
 with test_tabs
 
@@ -116,13 +118,13 @@ test "another week keeps the rules too, from Monday on" {
 test "using a budget below today's spending stops texts until midnight, as the slider does" {
   tab = paused_tab()
   for _ in 0..4 { tab.click("+1 hour") }
-  spent = tab.texts(css("#spent .figure"))[0].cut(' ').0
+  expect spending(tab) == "₦384 of ₦600"
   for label in ["Texting rules", "Use this: ₦300 a day"] { tab.click(label) }
   expect tab.count(css("dialog")) == 0 and tab.value("Daily text budget") == "300"
   for _ in 0..8 { tab.click("+1 hour") }
-  expect spent != "₦300" and tab.texts(css("#spent .figure")) == ["{spent} of {spent}"]
+  expect spending(tab) == "₦384 of ₦384"
   tab.click("+1 hour")
-  expect tab.texts(css("#spent .figure")) == ["₦0 of ₦300"]
+  expect spending(tab) == "₦0 of ₦300"
 }
 
 test "closing the table leaves the rules and the budget alone" {

@@ -1,11 +1,11 @@
 import test_tabs { css }
-import ./helpers { paused_tab, percent_useful, twin_week, urgent_ones }
+import ./helpers { paused_tab, percent_useful, skip_to_sunday_midnight, twin_week, urgent_ones }
 
 with test_tabs
 
 test "the week stops on Sunday night, with a verdict that matches a recount" {
   tab = paused_tab()
-  for _ in 0..6 { tab.click("+1 day") }
+  skip_to_sunday_midnight(tab)
   expect tab.texts(css(".clock")) == ["Sunday 23:59"]
   expect tab.is_disabled("Play") and tab.is_disabled("+1 hour") and tab.is_disabled("Break Glo")
 
