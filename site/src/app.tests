@@ -1,6 +1,32 @@
 import test_tabs { css, open_tab, wait }
+import ./views/helpers { paused_tab, row_figures, spending }
 
 with test_tabs
+
+test "the example in README.md runs as shown" {
+  tab = paused_tab()
+  expect tab.texts(css(".clock")) == ["Tuesday 11:00"]
+  tab.click("Break MTN")
+  expect tab.has_text(css("button[aria-label=\"Data down\"]"), "Data down for 3 h")
+  for label in ["Data down", "+1 hour"] { tab.click(label) }
+  expect tab.texts(css("#carrier-mtn .heard")) == ["Gone quiet"]
+  expect tab.is_visible("3 of 9 arrived in time, against 0 with no texts.")
+
+  for _ in 0..3 { tab.click("+1 hour") }
+  expect tab.texts(css(".clock")) == ["Tuesday 15:00"] and spending(tab) == "₦408 of ₦600"
+  expect tab.is_visible("12 of 28 arrived in time, against 3 with no texts.")
+
+  tab.click("Texting rules")
+  tab.type("Target for urgent news, in %", "85")
+  expect row_figures(tab, "₦900 a day") == "66% 87% ₦1,482 ₦264 8"
+  expect tab.is_visible("The lowest budget that reaches 85% is ₦900 a day.")
+  for title in ["What happened", "₦600 a day"] {
+    expect row_figures(tab, title) == "60% 82% ₦1,008 ₦126 11"
+  }
+
+  tab.click("Use this: ₦900 a day")
+  expect spending(tab) == "₦408 of ₦900"
+}
 
 test "the clock runs at the chosen speed, and stops when it's paused" {
   tab = open_tab("/")

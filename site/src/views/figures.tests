@@ -69,13 +69,16 @@ test "a swipe up the page from either end of the slider leaves the budget alone"
   expect spending(tab) == "₦126 of ₦600" and tab.value(slider) == "600"
 }
 
-test "a finger that slides along the slider sets the budget" {
+test "a finger that slides along the slider sets the budget when it's lifted" {
   tab = touch_tab()
   width = tab.bounding_box(slider).width
   tab.finger_down(slider, width / 3.0, 10.0)
   tab.finger_move(slider, width - 2.0, 10.0)
+  expect spending(tab) == "₦126 of ₦600"
+  expect tab.texts(css("#spent .hint")) == ["Lift your finger to set the budget to ₦1,800."]
   tab.finger_up()
   expect spending(tab) == "₦126 of ₦1,800" and tab.value(slider) == "1800"
+  expect tab.texts(css("#spent .hint")) == ["279 texts left at ₦6. Slide to set the budget."]
 }
 
 // One of the slider's stops, which are ₦60 apart.

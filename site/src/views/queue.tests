@@ -128,6 +128,7 @@ test "the keyboard can scroll to the end of a long queue, without going through 
 
 const femi = css("#phone-7")
 const zainab = css("#phone-8")
+const nneka = css("#phone-20")
 const ikenna = css("#phone-33")
 
 fn book(tab: BrowserTab, phone: Str, order: Int) {
@@ -344,6 +345,50 @@ test "a booking that's dropped for lack of money says so, and isn't tried again"
   expect bookings(tab) == "Not texted at 11:15: there was no money"
   tab.click("Text in 15 min: order 1125")
   expect bookings(tab) == "Text booked for 11:31"
+}
+
+test "a booking with no money leaves no notice if its order moves on first" {
+  tab = paused_tab()
+  book(tab, nneka, 1115)
+  tab.type("Daily text budget", "0")
+  expect bookings(tab) == "Text booked for 11:15, but there's no money for it now"
+  for minutes in [7, 8] {
+    step(tab, minutes)
+    expect tab.texts(css(".queue .title")) == ["On the way #1115"] and bookings(tab) == ""
+  }
+}
+
+test "a booking that's dropped for lack of money doesn't count as a text by hand" {
+  tab = paused_tab()
+  book(tab, femi, 1125)
+  tab.type("Daily text budget", "0")
+  step(tab, 15)
+  tab.click("Texting rules")
+  expect row_figures(tab, "₦0 a day") == "45% 43% ₦0 ₦0 43" and tab.count(css("#left-out")) == 0
+  expect tab.texts(css("tr:has(.mine) :is(b, .mine)")) == ["₦0 a day", "Your budget"]
+}
+
+test "a budget from “Use this” pays for a booking that had no money" {
+  tab = paused_tab()
+  book(tab, femi, 1125)
+  tab.type("Daily text budget", "0")
+  for label in ["Texting rules", "Use this: ₦300 a day"] { tab.click(label) }
+  expect bookings(tab) == "Text booked for 11:15"
+  step(tab, 15)
+  expect tab.is_visible("Texted") and spending(tab) == "₦144 of ₦300"
+}
+
+test "a booked text in a blackout is paid for, and is neither shown nor confirmed" {
+  tab = paused_tab()
+  for label in ["Break MTN", "Blackout"] { tab.click(label) }
+  book(tab, femi, 1125)
+  step(tab, 14)
+  expect spending(tab) == "₦144 of ₦600"
+  step(tab, 1)
+  expect spending(tab) == "₦150 of ₦600"
+  step(tab, 10)
+  expect tab.texts(css(".queue .why")) == ["Sent, but not confirmed. No receipt has come back."]
+  expect tab.is_visible("On Femi's screen") and not tab.has_text(css(".lock-screen"), "#1125")
 }
 
 // What the lead would write down of a booking, if she watched the clock and the money herself.

@@ -22,6 +22,17 @@ test "the week stops on Sunday night, with a verdict that matches a recount" {
   expect tab.count(css("#verdict")) == 0 and tab.texts(css(".clock")) == ["Tuesday 11:00"]
 }
 
+test "the second week has a verdict of its own" {
+  set_time_limit(120s)
+  tab = paused_tab()
+  for label in ["Start over", "Try another week"] { tab.click(label) }
+  skip_to_sunday_midnight(tab)
+  expect tab.texts(css("#verdict h2, #verdict p")) == [
+    "The week is over. 80% of urgent news arrived in time.",
+    "Texts cost ₦4,200. Without them, it would have been 38%.",
+  ]
+}
+
 test "a replay forgets the outages and the picked day, and another week differs" {
   tab = paused_tab()
   opening = tab.texts(css(".figures p"))
