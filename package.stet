@@ -16,7 +16,7 @@ limits site
 
   // Only the slider and "Use this" set the budget.
   only site/src/session may use site/src/simulation/week.Week.set_daily_limit
-  only site/src/views/figures, site/src/views/rules_draft may use site/src/session.set_daily_limit
+  only site/src/views/budget_slider, site/src/views/rules_draft may use site/src/session.set_daily_limit
 
   // Only "Use this" sets the texting rules.
   only site/src/session may use site/src/simulation/week.Week.set_rules

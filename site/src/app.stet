@@ -4,13 +4,13 @@ import ./city/network { Network }
 import ./rules/outbox { Outbox }
 import ./session
 import ./simulation/week { Week }
+import ./views/budget_slider { SliderSurroundings }
 import ./views/commands { commands, perform }
 import ./views/comparison { Comparison }
 import ./views/figures { Figures }
 import ./views/inspector { Inspector }
 import ./views/outage_reports { OutageReports }
 import ./views/overlays { OverlayDialog }
-import ./views/second_press { note_lift_elsewhere }
 import ./views/timeline { Timeline }
 import ./views/top_bar { TopBar }
 import ./views/verdict { Verdict }
@@ -29,10 +29,9 @@ claim never uses Week.set_rules except [session.set_rules]
 view Page() {
   var listener = shortcuts.Listener()
 
-  <div
+  <SliderSurroundings
     class="dark"
     on.keydown={if @listener.press(event, commands) is some(shortcut) { perform(shortcut) }}
-    on.pointerup={note_lift_elsewhere(event)}
   >
     <TopBar/>
     <main>
@@ -52,5 +51,5 @@ view Page() {
     </main>
     if session.overlay is some(overlay) { <OverlayDialog overlay={overlay}/> }
     <tooltips.Tooltips/>
-  </div>
+  </SliderSurroundings>
 }

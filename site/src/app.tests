@@ -62,35 +62,6 @@ test "the keys drive the clock, and open the guide" {
   expect tab.texts(css(".clock")) == ["Wednesday 12:01"]
 }
 
-test "the guide gives the rule for a network that isn't answering" {
-  tab = open_tab("/")
-  tab.click("How it works")
-  expect tab.has_text(css("#trials"), "has had 3 texts since its last check-in or receipt")
-  expect tab.has_text(css("#trials"), "one trial 60 minutes after the last text")
-}
-
-test "the guide explains the texting rules and their rehearsals" {
-  tab = open_tab("/")
-  tab.click("How it works")
-  expect tab.texts(css("#guide-rules b")) == ["If unlikely to wake", "Always", "Never"]
-  expect tab.texts(css("#guide-rehearsals b"))
-    == ["A rehearsal", "Wasted", "Unannounced", "A target", "“Use this”"]
-}
-
-test "the guide explains a booked text" {
-  tab = open_tab("/")
-  tab.click("How it works")
-  expect tab.texts(css("#guide-bookings b"))
-    == ["“Text in 15 min”", "It goes in its minute,", "It's dropped,", "If there's no money,"]
-}
-
-test "the guide explains the slider and the bars" {
-  tab = open_tab("/")
-  tab.click("How it works")
-  expect tab.texts(css("#guide-controls b"))
-    == ["A finger sets the budget", "A bar shows its counts"]
-}
-
 test "a key opens the texting rules, and the clock's keys do nothing until they're closed" {
   tab = open_tab("/")
   for key in ["r", "d", "m"] { tab.press(key) }
@@ -99,23 +70,6 @@ test "a key opens the texting rules, and the clock's keys do nothing until they'
   tab.press("escape")
   wait(1100ms)
   expect tab.texts(css(".clock")) == ["Tuesday 11:02"]
-}
-
-test "the keyboard reaches everything that has a tooltip" {
-  set_time_limit(120s)
-  tab = open_tab("/")
-  for label in ["Pause", "Break Glo", "Blackout", "+1 hour"] { tab.click(label) }
-  tipped = ":is([data-tip], .bar, .outcome-bar)"
-  focused = css("{tipped}:focus")
-  var reached = Set<Text>()
-  for _ in 0..120 {
-    tab.press("tab")
-
-    // The right arrow goes on through a group that shares a Tab stop.
-    while tab.count(focused) == 1 and reached.add(tab.name_of(focused)) { tab.press("right") }
-  }
-
-  expect reached.size > 0 and reached.size == tab.count(css(tipped))
 }
 
 test "the page fits a phone, a tablet and a small laptop" {

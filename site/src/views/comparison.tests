@@ -1,5 +1,5 @@
-import test_tabs { css, wait }
-import ./helpers { paused_tab, percent_useful, tab_to, twin_week, urgent_ones, use_rules }
+import test_tabs { css }
+import ./helpers { paused_tab, percent_useful, twin_week, urgent_ones, use_rules }
 
 with test_tabs
 
@@ -37,14 +37,6 @@ test "a strategy's bar is divided as its outcomes are, and says so" {
     label = tab.attribute(bar, "aria-label") else ""
     expect label.split_text(", ").any(it => it == "{count} {outcome.label.lower_ascii()}")
   }
-}
-
-test "the keyboard can read a strategy's counts" {
-  tab = paused_tab()
-  bar = css("#strategy-eager .outcome-bar")
-  tab_to(tab, bar)
-  wait(1s)
-  expect tab.texts(css("[role=tooltip]")).first() == tab.attribute(bar, "aria-label")
 }
 
 test "the console's line says which stages have been changed, and no other line does" {

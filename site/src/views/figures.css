@@ -9,4 +9,3 @@
 .figure { font-size: 2.1rem; font-weight: 700; line-height: 1.25; font-variant-numeric: tabular-nums; }
 #useful .figure { color: var(--push); }
 #spent .figure { color: var(--text); font-size: 1.3rem; }
-input { display: block; width: 100%; height: 1.25rem; min-height: 0; margin: 0; }

@@ -1,5 +1,5 @@
-import test_tabs { css, wait }
-import ./helpers { paused_tab, percent_useful, tab_to, twin_week }
+import test_tabs { css }
+import ./helpers { paused_tab, percent_useful, twin_week }
 
 with test_tabs
 
@@ -55,17 +55,4 @@ test "outages that overlap have their labels on different lines" {
   outages =
     [0, 50, 100].map(from => Outage { carriers: [:glo], fault: :blackout, from, until: from + 100 })
   expect label_lines(outages) == [0, 1, 0]
-}
-
-test "the keyboard can read each half hour's counts, from one Tab stop" {
-  tab = paused_tab()
-  tab_to(tab, css("#bar-1860"))
-  for key in ["right", "right", "left"] { tab.press(key) }
-  wait(1s)
-  expect tab.texts(css("[role=tooltip]")).first() == tab.attribute(css("#bar-1890"), "aria-label")
-  tab.press("end")
-  expect tab.is_focused(css("#bar-2730"))
-  tab.press("home")
-  tab.press("tab")
-  expect tab.count(css(".bar:focus")) == 0
 }

@@ -18,6 +18,44 @@ test "the counts under a resting pointer are up to date after half an hour" {
   expect tab.texts(css(".clock")) == ["Tuesday 11:30"] and counts(tab) == [expected]
 }
 
+test "the keyboard can read a strategy's counts" {
+  tab = paused_tab()
+  bar = css("#strategy-eager .outcome-bar")
+  tab_to(tab, bar)
+  wait(1s)
+  expect counts(tab).first() == tab.attribute(bar, "aria-label")
+}
+
+test "the keyboard can read each half hour's counts, from one Tab stop" {
+  tab = paused_tab()
+  tab_to(tab, css("#bar-1860"))
+  for key in ["right", "right", "left"] { tab.press(key) }
+  wait(1s)
+  expect counts(tab).first() == tab.attribute(css("#bar-1890"), "aria-label")
+  tab.press("end")
+  expect tab.is_focused(css("#bar-2730"))
+  tab.press("home")
+  tab.press("tab")
+  expect tab.count(css(".bar:focus")) == 0
+}
+
+test "the keyboard reaches everything that has a tooltip" {
+  set_time_limit(120s)
+  tab = open_tab("/")
+  for label in ["Pause", "Break Glo", "Blackout", "+1 hour"] { tab.click(label) }
+  tipped = ":is([data-tip], .bar, .outcome-bar)"
+  focused = css("{tipped}:focus")
+  var reached = Set<Text>()
+  for _ in 0..120 {
+    tab.press("tab")
+
+    // The right arrow goes on through a group that shares a Tab stop.
+    while tab.count(focused) == 1 and reached.add(tab.name_of(focused)) { tab.press("right") }
+  }
+
+  expect reached.size > 0 and reached.size == tab.count(css(tipped))
+}
+
 test "the comparison's bars show their counts when Tab scrolls the page to them" {
   set_time_limit(3m)
   tab = paused_tab()
