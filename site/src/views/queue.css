@@ -19,4 +19,3 @@ button { border: 1px solid var(--input); }
 .why { grid-column: 1 / -1; font-size: 0.8rem; }
 .why b { color: var(--text); }
 .texts { grid-column: 1 / -1; display: flex; flex-wrap: wrap; align-items: center; gap: 0.2rem 0.5rem; }
-.booked { font-size: 0.8rem; font-weight: 600; color: var(--text); }

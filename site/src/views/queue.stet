@@ -4,10 +4,10 @@ import ../city/city { Customer }
 import ../console/briefing { Briefing }
 import ../console/strategy { Strategy }
 import ../rules/budget { text_price }
-import ../rules/clock { span_text, time_text }
+import ../rules/clock { span_text }
 import ../rules/message { Message }
 import ../session
-import ../simulation/booking { booking_delay, booking_time }
+import ./booking_button { BookingButton }
 import ./marks { naira, stage_icon }
 import ./reasons { headline, reason }
 
@@ -61,36 +61,7 @@ view Entry(id: Size, message: Message) {
       >
         if message.texted_at is none { "Text {naira(text_price)}" } else { "Texted" }
       </button>
-      <TextLater id={id} message={message} has_money={@facts.texts_left > 0}/>
+      <BookingButton id={id} message={message} has_money={@facts.texts_left > 0}/>
     </div>
   </li>
-}
-
-// One button both books and cancels, and is disabled only by ARIA, so that it keeps the focus.
-view TextLater(id: Size, message: Message, has_money: Bool) {
-  live booked_at = session.week.booked_at(id)
-  live label = if @booked_at is none { "Text in {booking_delay} min" } else { "Cancel" }
-
-  fn press(click_count: Int) {
-    // The second half of a double click would undo the first. A key's count is 0.
-    if click_count > 1 { return }
-    if @booked_at is none { session.book_text(id) } else { session.cancel_booking(id) }
-  }
-
-  <button
-    class="small"
-    aria-label="{@label}: order {message.update.order}"
-    aria-disabled={@booked_at is none and booking_time(message, session.now) is none}
-    on.click={press(event.click_count)}
-  >
-    {@label}
-  </button>
-  <span class="booked" role="status">
-    if @booked_at is some(at) {
-      "Text booked for {time_text(at)}"
-      if not has_money { ", but there's no money for it now" }
-    } else if session.week.unpaid_at(id) is some(at) {
-      "Not texted at {time_text(at)}: there was no money"
-    }
-  </span>
 }
