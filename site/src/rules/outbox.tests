@@ -1,13 +1,8 @@
-import ./handset { Handset }
+import ./helpers { receipt_for }
 import ./update { Stage }
 
 fn news(stage: Stage, at: Minute = 600, order: Size = 1) -> Update {
   Update { order, phone: 0, stage, created_at: at }
-}
-
-fn receipt_for(update: Update, channel: Channel, at: Minute) -> Receipt {
-  var handset = Handset()
-  handset.receive(update, channel, at) else panic("the update should have been shown")
 }
 
 test "a newer update replaces its own order's, which can then no longer be sent" {

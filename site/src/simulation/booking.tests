@@ -1,22 +1,16 @@
 import ../city/city { Carrier, City, Customer }
 import ../city/outage { Fault }
 import ../city/routine { Diary }
-import ../console/helpers { rules_of, rules_with }
+import ../console/helpers as console_helpers { rules_of, rules_with }
 import ../console/texting { TextingRule }
 import ../rules/clock { last_minute }
 import ../rules/update { Stage, Update }
+import ./helpers { lagos, sleepers }
 import ./week { Week }
 
-const lagos = City(1)
-
-// Each order has a phone of its own that never has data, and nothing is lost. The console is set to
-// Never, so every text is the lead's.
-fn sleepers(news: [(Size, Stage, Int)], daily_limit: Size = 600) -> Week {
-  asleep = lagos.customers[..3].map(it => Customer { ..it, diary: Diary.steady(:data_off) })
-  updates =
-    news.map(((order, stage, created_at)) => Update { order, phone: order, stage, created_at })
-  quiet = City { seed: 1, customers: asleep, updates, loss_rate: 0.0 }
-  var week = Week(quiet, daily_limit, rules_with(:never_text, Stage.all))
+// The console is set to Never, so every text is the lead's. The clock is at the first news.
+fn left_to_the_lead(news: [(Size, Stage, Int)], daily_limit: Size = 600) -> Week {
+  var week = sleepers(news, daily_limit, rules: rules_with(:never_text, Stage.all))
   week.run_until(news[0].2)
   week
 }
@@ -27,7 +21,7 @@ fn texts(week: Week) -> List<(Size, Minute)> {
 }
 
 test "a booked text goes in its minute, even for a stage set to Never, and counts as by hand" {
-  var week = sleepers([(0, :packed, 600)])
+  var week = left_to_the_lead([(0, :packed, 600)])
   week.book_text(0)
   week.run_until(614)
   expect week.booked_at(0) == 615 and texts(week) == [] and week.texts_by_hand == 0
@@ -36,7 +30,7 @@ test "a booked text goes in its minute, even for a stage set to Never, and count
 }
 
 test "booking twice keeps the first time, and a cancelled booking never goes" {
-  var week = sleepers([(0, :packed, 600), (1, :packed, 600)])
+  var week = left_to_the_lead([(0, :packed, 600), (1, :packed, 600)])
   for id in [0, 1] { week.book_text(id) }
   week.run_until(614)
   for id in [0, 1] { week.book_text(id) }
@@ -46,7 +40,7 @@ test "booking twice keeps the first time, and a cancelled booking never goes" {
 }
 
 test "the last of the money goes to the first booking, and one that's made again goes last" {
-  var week = sleepers([(0, :arriving, 600), (1, :packed, 600), (2, :packed, 600)], 12)
+  var week = left_to_the_lead([(0, :arriving, 600), (1, :packed, 600), (2, :packed, 600)], 12)
   for id in [0, 2, 1] { week.book_text(id) }
   week.cancel_booking(0)
   week.book_text(0)
@@ -61,7 +55,7 @@ test "the last of the money goes to the first booking, and one that's made again
 }
 
 test "a notice of no money stays until the update stops waiting, and a refused booking leaves it" {
-  var week = sleepers([(0, :arriving, 600)], 0)
+  var week = left_to_the_lead([(0, :arriving, 600)], 0)
   week.book_text(0)
   week.run_until(624)
   week.book_text(0)
@@ -71,7 +65,7 @@ test "a notice of no money stays until the update stops waiting, and a refused b
 }
 
 test "a booking needs money only in its own minute, which may be tomorrow's" {
-  var week = sleepers([(0, :packed, 1430), (1, :packed, 1430)], 6)
+  var week = left_to_the_lead([(0, :packed, 1430), (1, :packed, 1430)], 6)
   week.text_by_hand(0)
   week.book_text(1)
   week.run_until(1500)
@@ -80,7 +74,7 @@ test "a booking needs money only in its own minute, which may be tomorrow's" {
 }
 
 test "the console's decisions come first, and may take the last of the money or text it themselves" {
-  var week = sleepers([(0, :packed, 600), (1, :arriving, 600)], 6)
+  var week = left_to_the_lead([(0, :packed, 600), (1, :arriving, 600)], 6)
   week.book_text(each(0, 1))
   week.run_until(614)
   week.set_rules(rules_with(:always, Stage.all))
@@ -89,7 +83,7 @@ test "the console's decisions come first, and may take the last of the money or 
 }
 
 test "a booking is dropped when its order moves on, even in its own minute" {
-  var week = sleepers([(0, :packed, 600), (0, :on_the_way, each(601, 615))])
+  var week = left_to_the_lead([(0, :packed, 600), (0, :on_the_way, each(601, 615))])
   week.book_text(0)
   week.run_until(800)
   expect texts(week) == [] and week.texts_by_hand == 0 and week.bookings == []
@@ -111,7 +105,7 @@ test "a receipt that comes back in the booked minute is heard first" {
 }
 
 test "a text by hand ends a booking, and isn't paid for again" {
-  var week = sleepers([(0, :packed, 600)])
+  var week = left_to_the_lead([(0, :packed, 600)])
   week.start_outage(Carrier.all, :blackout, 60)
   week.book_text(0)
   week.text_by_hand(0)
@@ -121,7 +115,7 @@ test "a text by hand ends a booking, and isn't paid for again" {
 }
 
 test "a text can be booked with 17 minutes left, but not with 16" {
-  var week = sleepers([(0, :arriving, 600), (1, :arriving, 600)])
+  var week = left_to_the_lead([(0, :arriving, 600), (1, :arriving, 600)])
   week.run_until(608)
   week.book_text(0)
   week.run_until(609)
@@ -132,7 +126,7 @@ test "a text can be booked with 17 minutes left, but not with 16" {
 }
 
 test "a text can be booked for the week's last minute, and no later" {
-  var week = sleepers([(0, :packed, last_minute - 15), (1, :packed, last_minute - 15)])
+  var week = left_to_the_lead([(0, :packed, last_minute - 15), (1, :packed, last_minute - 15)])
   week.book_text(0)
   week.run_until(last_minute - 14)
   week.book_text(1)

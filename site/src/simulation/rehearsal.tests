@@ -1,15 +1,8 @@
 import ../city/city { Carrier }
 import ../city/outage { Fault }
-import ../console/helpers { rules_of }
+import ../console/helpers as console_helpers { rules_of }
 import ../console/texting { TextingRule }
-
-const lagos = City(1)
-
-fn opening_week() -> Week {
-  var week = Week(lagos, 600)
-  week.run_until(1440 + 660)
-  week
-}
+import ./helpers { lagos, opening_week }
 
 // In time, urgent in time, spent, wasted and unannounced.
 fn figures(week: Week) -> List<Int> {

@@ -1,14 +1,14 @@
 import ../city/city { Carrier, Customer }
 import ../city/outage { Fault }
 import ../city/routine { Diary }
-import ../console/helpers { rules_of, rules_with }
+import ../console/helpers as console_helpers { rules_of, rules_with }
 import ../console/texting { TextingRule }
 import ../rules/clock { time_text }
 import ../rules/outbox { Send }
 import ../rules/update { Stage }
+import ./helpers { lagos, opening_week }
 import ./week { Week }
 
-const lagos = City(1)
 const tuesday = 1440
 const noon = tuesday + 720
 
@@ -17,8 +17,7 @@ fn is_text_on(send: Send, carrier: Carrier, week: Week) -> Bool {
 }
 
 test "a three-hour blackout costs at most five texts on each network" {
-  var week = Week(lagos, each(600, 1800))
-  week.run_until(tuesday + 660)
+  var week = opening_week(daily_limit: each(600, 1800))
   week.start_outage(Carrier.all, :blackout, 180)
   week.run_until(tuesday + 839)
   during = week.console().outbox.sends.filter(send => send.at > tuesday + 660)

@@ -1,16 +1,9 @@
-import ../city/city { City }
-import ../rules/handset { Handset }
-import ../rules/update { Channel, Stage, Update }
-import ./week { Week }
+import ../rules/helpers as rules_helpers { confirmed }
+import ../rules/update { Stage, Update }
+import ./helpers { opening_week }
 
 fn news(order: Size, stage: Stage) -> Message {
   Message { update: Update { order, phone: 0, stage, created_at: 10 } }
-}
-
-fn confirmed(take message: Message, channel: Channel) -> Message {
-  var handset = Handset()
-  receipt = handset.receive(message.update, channel, 20) else panic("it should have been shown")
-  Message { ..message, status: :confirmed(receipt, 21) }
 }
 
 const texted = Message { ..news(1, :packed), texted_at: 19 }
@@ -37,9 +30,7 @@ test "an order is announced by either urgent update, if that's its own and in ti
 }
 
 test "the scorecard sums up the week as it stands when the page opens" {
-  var week = Week(City(1), 600)
-  week.run_until(1440 + 660)
-  card = Scorecard(week.console().outbox)
+  card = Scorecard(opening_week().console().outbox)
   expect card.all.percent_useful() == 58 and card.urgent.percent_useful() == 78
   expect (card.spent, card.wasted, card.unannounced) == (726, 108, 10)
 }

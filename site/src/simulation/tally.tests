@@ -1,20 +1,16 @@
-import ../rules/handset { Handset }
-import ../rules/update { Channel, Stage, Update }
+import ../rules/helpers { confirmed }
+import ../rules/update { Stage, Update }
 
 fn news(stage: Stage, at: Int) -> Message {
   Message { update: Update { order: at, phone: 0, stage, created_at: at } }
 }
 
-fn confirmed(take message: Message, channel: Channel) -> Message {
-  var handset = Handset()
-  receipt = handset.receive(message.update, channel, 20) else panic("it should have been shown")
-  Message { ..message, status: :confirmed(receipt, 21), pushed_at: 19 }
-}
+fn pushed(stage: Stage, at: Int) -> Message { Message { ..news(stage, at), pushed_at: 19 } }
 
 const sample: List<Message> = [
-  confirmed(news(:packed, 1), :push),
-  confirmed(news(:arriving, 2), :text),
-  confirmed(Message { ..news(:packed, 3), replaced_at: 10 }, :push),
+  confirmed(pushed(:packed, 1), :push),
+  confirmed(pushed(:arriving, 2), :text),
+  confirmed(Message { ..pushed(:packed, 3), replaced_at: 10 }, :push),
   Message { ..news(:packed, 4), status: :replaced },
   Message { ..news(:packed, 5), status: :replaced },
   Message { ..news(:on_the_way, 6), status: :expired, texted_at: 6 },

@@ -1,11 +1,10 @@
 import ../city/city { Customer }
 import ../city/routine { Diary }
-import ../console/helpers { rules_of, rules_with }
+import ../console/helpers as console_helpers { rules_of, rules_with }
 import ../console/texting { TextingRule }
 import ../rules/update { Stage, Update }
+import ./helpers { lagos, opening_week, sleepers, tuesday_at_11 }
 import ./tally { Tally, urgent_tally }
-
-const lagos = City(1)
 
 // Bisi is online from 13:00 to 13:20 every day, but her battery is dead on Wednesday evening.
 fn one_phone(updates: [(Stage, Int)]) -> Week {
@@ -34,15 +33,6 @@ test "after a text is lost, the next to that phone is held for half an hour" {
   evening = 2 * 1440 + 1100
   week = one_phone([(:on_the_way, evening), (:on_the_way, evening + 10)])
   expect week.console().outbox.sends.map(send => send.at - evening) == [0, 30]
-}
-
-// Each order has a phone of its own that never has data, and nothing is lost.
-fn sleepers(news: [(Size, Stage, Int)], daily_limit: Size) -> Week {
-  asleep = lagos.customers[..4].map(it => Customer { ..it, diary: Diary.steady(:data_off) })
-  updates = news
-    .map(((order, stage, created_at)) => Update { order, phone: order, stage, created_at })
-    .sorted_by(update => update.created_at)
-  Week(City { seed: 1, customers: asleep, updates, loss_rate: 0.0 }, daily_limit)
 }
 
 test "news that comes in together doesn't spend what's kept for the riders" {
@@ -310,12 +300,9 @@ test "news that comes in every minute of the week is pushed at once, and confirm
   }
 }
 
-const tuesday_at_11 = 1440 + 660
-
 test "Always sends nothing in the minute that it's set, and texts waiting news in the next" {
   (rule, delay) = each((TextingRule.always, 1), (TextingRule.if_unlikely, 5))
-  var week = Week(lagos, 600)
-  week.run_until(tuesday_at_11)
+  var week = opening_week()
   sends = week.console().outbox.sends
   week.set_rules(rules_with(rule, [:on_the_way]))
   week.set_daily_limit(600)
@@ -327,8 +314,7 @@ test "Always sends nothing in the minute that it's set, and texts waiting news i
 
 test "with every stage set to Never, the only text is by hand, and the other strategies carry on" {
   set_time_limit(120s)
-  var week = Week(lagos, 600)
-  week.run_until(tuesday_at_11)
+  var week = opening_week()
   week.start_outage(Carrier.all, :data_down, 180)
   var unchanged = copy week
   sent = week.console().outbox.sends.size

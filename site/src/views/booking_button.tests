@@ -1,9 +1,8 @@
 import random
 import test_tabs { BrowserTab, css, wait }
 import ../city/city { Carrier }
-import ./helpers {
-  paused_tab, row_figures, skip_to_sunday_midnight, spending, step, tab_to, twin_week,
-}
+import ../simulation/helpers as simulation_helpers { opening_week }
+import ./helpers { paused_tab, row_figures, skip_to_sunday_midnight, spending, step, tab_to }
 
 with test_tabs
 
@@ -288,7 +287,7 @@ fn words_for(note: Note?, message: Message, can_pay: Bool) -> Text {
 test "whatever the lead does, each entry says what will become of its booking, or what did" {
   set_time_limit(3m)
   phone = each(22, 46)
-  var rng = random.new(phone), week = twin_week(), notes = Map<Size, Note>()
+  var rng = random.new(phone), week = opening_week(), notes = Map<Size, Note>()
   tab = paused_tab()
 
   // In a blackout, updates wait long enough for several things to happen to them.

@@ -1,6 +1,7 @@
 import random
 import test_tabs { BoundingBox, BrowserTab, css, open_blank_tab, wait }
-import ./helpers { paused_tab, skip_to_sunday_midnight, spending, twin_week }
+import ../simulation/helpers as simulation_helpers { opening_week }
+import ./helpers { paused_tab, skip_to_sunday_midnight, spending }
 
 with test_tabs
 
@@ -8,7 +9,7 @@ const slider = "Daily text budget"
 
 test "cutting the budget to nothing stops texts at once, and from then on" {
   tab = paused_tab()
-  spent = twin_week().console().outbox.budget.days[1].spent
+  spent = opening_week().console().outbox.budget.days[1].spent
   tab.type(slider, "0")
   tab.click("+1 hour")
   expect spent > 0 and spending(tab) == "₦{spent} of ₦{spent}"

@@ -1,11 +1,12 @@
 import test_tabs { css }
-import ./helpers { paused_tab, percent_useful, twin_week, urgent_ones, use_rules }
+import ../simulation/helpers as simulation_helpers { opening_week }
+import ./helpers { paused_tab, percent_useful, urgent_ones, use_rules }
 
 with test_tabs
 
 test "each strategy's figures match a recount of its own run" {
   tab = paused_tab()
-  week = twin_week()
+  week = opening_week()
   for run in week.runs {
     messages = run.outbox.messages
     expect tab.texts(css("#strategy-{run.strategy.name} dd")) == [
@@ -27,7 +28,7 @@ test "a new budget applies to every strategy" {
 
 test "a strategy's bar is divided as its outcomes are, and says so" {
   tab = paused_tab()
-  outcomes = twin_week().runs[3].outbox.messages.map(it => it.outcome())
+  outcomes = opening_week().runs[3].outbox.messages.map(it => it.outcome())
   for outcome in Set.of(outcomes) {
     count = outcomes.count(it => it == outcome)
     part = css("#strategy-push_only .tone-{outcome.name}")

@@ -1,11 +1,12 @@
 import test_tabs { css }
-import ./helpers { paused_tab, percent_useful, twin_week, urgent_ones, was_useful }
+import ../simulation/helpers as simulation_helpers { opening_week }
+import ./helpers { paused_tab, percent_useful, urgent_ones, was_useful }
 
 with test_tabs
 
 test "each figure matches a recount" {
   tab = paused_tab()
-  week = twin_week()
+  week = opening_week()
   outbox = week.console().outbox
   messages = outbox.messages
   useful = messages.count(it => was_useful(it, week))

@@ -1,11 +1,12 @@
 import test_tabs { css }
-import ./helpers { paused_tab, twin_week }
+import ../simulation/helpers as simulation_helpers { opening_week }
+import ./helpers { paused_tab }
 
 with test_tabs
 
 test "the marks cover the times that the phone was really online, and none is in the future" {
   tab = paused_tab()
-  week = twin_week()
+  week = opening_week()
   diary = week.city.customers[22].diary
   var wakes = 0
   for minute in 1..=week.now {

@@ -1,7 +1,6 @@
-// Page tests run a twin of the page's week, and count up its raw records without the page's
-// tallies.
+// Page tests run a twin of the page's week, from the simulation's `opening_week`, and count up its
+// raw records without the page's tallies.
 import test_tabs { BrowserTab, css, open_tab, wait }
-import ../city/city { City }
 import ../rules/message { Message }
 import ../rules/update { Stage }
 import ../simulation/week { Week }
@@ -20,12 +19,6 @@ pub fn tab_to(tab: BrowserTab, target: Str) {
   }
 
   panic("Tab never reaches {target}")
-}
-
-pub fn twin_week(seed: Int = 1) -> Week {
-  var week = Week(City(seed), 600)
-  week.run_until(1440 + 660)
-  week
 }
 
 // Whether a receipt says that it was shown before it expired, and before its order moved on.

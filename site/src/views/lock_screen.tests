@@ -1,11 +1,12 @@
 import test_tabs { css, wait }
 import ../rules/update { Update }
-import ./helpers { paused_tab, twin_week }
+import ../simulation/helpers as simulation_helpers { opening_week }
+import ./helpers { paused_tab }
 
 test "the screen has the phone's last four updates, newest first" with test_tabs {
   tab = paused_tab()
   tab.click(css("#phone-5"))
-  shown = twin_week().console().network.handsets[5].screen.reversed()
+  shown = opening_week().console().network.handsets[5].screen.reversed()
   expect tab.texts(css(".lock-screen .title"))
     == shown[..4].map(it => "{it.update.stage.label} #{it.update.order}")
 }
@@ -31,7 +32,7 @@ test "a drop says why it happened" {
 
 test "a phone mentions only what it hid itself, and only today" with test_tabs {
   tab = paused_tab()
-  var week = twin_week()
+  var week = opening_week()
   expect week.console().network.drops.map(drop => (drop.update.phone, drop.at)) == [(22, 920)]
   expect tab.is_visible("On Funke's screen") and tab.count(css(".dropped")) == 0
 

@@ -1,5 +1,6 @@
 import test_tabs { BrowserTab, css }
-import ./helpers { paused_tab, twin_week, was_useful }
+import ../simulation/helpers as simulation_helpers { opening_week }
+import ./helpers { paused_tab, was_useful }
 
 with test_tabs
 
@@ -26,7 +27,7 @@ test "an outage's report matches a recount of its own network's updates" {
   inject(tab, "MTN", "Data down")
   tab.click("+1 day")
 
-  var week = twin_week()
+  var week = opening_week()
   week.start_outage([:mtn], :data_down, 60)
   week.run_until(week.now + 1440)
   during = week.runs.map(

@@ -1,5 +1,6 @@
 import test_tabs { BrowserTab, becomes_true, css, wait }
-import ./helpers { paused_tab, spending, step, tab_to, twin_week, use_rules }
+import ../simulation/helpers as simulation_helpers { opening_week }
+import ./helpers { paused_tab, spending, step, tab_to, use_rules }
 
 with test_tabs
 
@@ -56,7 +57,7 @@ test "the lead can't text by hand in an update's last minute, and is told why" {
 }
 
 test "a text that's held for a silent network gives the next trial, which a text by hand puts off" {
-  var week = twin_week()
+  var week = opening_week()
   week.set_daily_limit(1800)
   week.start_outage([:glo], :blackout, 180)
   week.run_until(week.now + 60)

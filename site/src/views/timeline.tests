@@ -1,11 +1,12 @@
 import test_tabs { css }
-import ./helpers { paused_tab, percent_useful, twin_week }
+import ../simulation/helpers as simulation_helpers { opening_week }
+import ./helpers { paused_tab, percent_useful }
 
 with test_tabs
 
 test "each day's share, and each bar's words, match a recount" {
   tab = paused_tab()
-  week = twin_week()
+  week = opening_week()
   messages = week.console().outbox.messages
   shares = [0, 1].map(
     day => "{percent_useful(messages.filter(it => it.update.created_at / 1440 == day), week)}%"
@@ -34,7 +35,8 @@ test "a bar's parts and an outage's band are drawn to scale" {
   expect (band.width / plot.width * 15.0 - 3.0).abs() < 0.05
 
   top = tab.texts(css(".scale span"))[0].to_float() else panic("the scale should be a number")
-  inside = twin_week().console().outbox.messages.filter(it => 2070 <= it.update.created_at < 2100)
+  inside =
+    opening_week().console().outbox.messages.filter(it => 2070 <= it.update.created_at < 2100)
   for outcome in Outcome.all {
     height = tab.bounding_box(css("#bar-2070 .tone-{outcome.name}")).height
     expect (height / plot.height * top).round() == F64(inside.count(it => it.outcome() == outcome))

@@ -1,5 +1,6 @@
 import test_tabs { css }
-import ./helpers { paused_tab, percent_useful, skip_to_sunday_midnight, twin_week, urgent_ones }
+import ../simulation/helpers as simulation_helpers { opening_week }
+import ./helpers { paused_tab, percent_useful, skip_to_sunday_midnight, urgent_ones }
 
 with test_tabs
 
@@ -9,7 +10,7 @@ test "the week stops on Sunday night, with a verdict that matches a recount" {
   expect tab.texts(css(".clock")) == ["Sunday 23:59"]
   expect tab.is_disabled("Play") and tab.is_disabled("+1 hour") and tab.is_disabled("Break Glo")
 
-  var week = twin_week()
+  var week = opening_week()
   week.run_until(7 * 1440)
   shares = week.runs.map(run => percent_useful(urgent_ones(run.outbox.messages), week))
   bill = 6 * week.console().outbox.sends.count(send => send.channel == :text)

@@ -1,12 +1,13 @@
 import test_tabs { css, wait }
-import ./helpers { paused_tab, twin_week }
+import ../simulation/helpers as simulation_helpers { opening_week }
+import ./helpers { paused_tab }
 
 with test_tabs
 
 test "each phone shows its own state, its own pile, and what has just landed on it" {
   tab = paused_tab()
   tab.click("+1 hour")
-  var week = twin_week()
+  var week = opening_week()
   week.run_until(week.now + 60)
   for phone, customer in week.city.customers {
     pile = week.console().outbox.messages.filter(it => it.update.phone == phone and it.is_waiting())
