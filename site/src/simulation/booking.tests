@@ -1,11 +1,11 @@
 import ../city/city { Carrier, City, Customer }
-import ../city/outage { Fault }
 import ../city/routine { Diary }
 import ../console/helpers as console_helpers { rules_of, rules_with }
 import ../console/texting { TextingRule }
 import ../rules/clock { last_minute }
 import ../rules/update { Stage, Update }
 import ./helpers { lagos, sleepers }
+import ./meddling { Meddling, meddle, picked_ids }
 import ./week { Week }
 
 // The console is set to Never, so every text is the lead's. The clock is at the first news.
@@ -151,69 +151,40 @@ fn Watcher.wait(edit self, minutes: Int) {
   }
 }
 
-type Pause = Int where 0 <= it <= 16
-type FewTexts = Int where 0 <= it <= 20
-
-// `which` has a bit for each of the eight oldest waiting updates.
-type Meddling =
-  | book(which: u8)
-  | cancel(which: u8)
-  | text(which: u8)
-  | leave_money(FewTexts)
-  | outage(Fault, minutes: u8)
-
-fn chosen_ids(week: Week, which: u8) -> List<Size> {
-  waiting = week.console().outbox.waiting_by_worth().sorted()
-  var ids = List<Size>()
-  for bit in 0..min(8, waiting.size) {
-    if (which >> bit) & 1 == 1 { ids.push(waiting[bit]) }
-  }
-
-  if which % 3 == 0 { ids.reversed() } else { ids }
-}
-
-fn meddle(edit week: Week, edit watcher: Watcher, meddling: Meddling) {
+// Where the week would book or cancel, she only changes her notes.
+fn Watcher.follow(edit self, meddling: Meddling) {
   match meddling {
-    :book(which) => for id in chosen_ids(week, which) {
-      week.book_text(id)
-      if not watcher.notes.any(note => note.0 == id and note.1 > week.now) {
-        watcher.notes.push((id, week.now + 15))
-        if week.console().outbox.messages[id].update.expires_at() > week.now + 16 {
-          _ = watcher.went_without.swap_remove(id)
-        }
+    :book(picks) => for id in picked_ids(@week, picks) {
+      if @notes.any(note => note.0 == id and note.1 > @week.now) { continue }
+      @notes.push((id, @week.now + 15))
+      if @week.console().outbox.messages[id].update.expires_at() > @week.now + 16 {
+        _ = @went_without.swap_remove(id)
       }
     }
-    :cancel(which) => for id in chosen_ids(week, which) {
-      week.cancel_booking(id)
-      watcher.notes.retain(note => note.0 != id)
-    }
-    :text(which) => for id in chosen_ids(week, which) {
-      week.text_by_hand(id)
-      watcher.week.text_by_hand(id)
-    }
-    :leave_money(left) => {
-      limit = week.console().outbox.budget.days[0].spent + 6 * left
-      week.set_daily_limit(limit)
-      watcher.week.set_daily_limit(limit)
-    }
-    :outage(fault, minutes) => {
-      week.start_outage(Carrier.all, fault, minutes)
-      watcher.week.start_outage(Carrier.all, fault, minutes)
-    }
+    :cancel(picks) => for id in picked_ids(@week, picks) { @notes.retain(note => note.0 != id) }
+    else => meddle(edit @week, meddling)
   }
 }
 
+type Step = Meddling
+  where it is :book(_) | :cancel(_) | :text(_) | :leave_money(_) | :wide_outage(_, _)
+
+type Pause = Int where 0 <= it <= 16
+
 test "a week with bookings is the week of a lead who watches the clock and texts by hand" (
-  steps: [(u8, Meddling, Pause); 8],
+  steps: [(u8, Step, Pause); 8],
   chosen: [TextingRule; 5],
 ) {
   set_time_limit(120s)
   var week = Week(lagos, 900, rules_of(chosen))
   week.run_until(540)
   var watcher = Watcher { week }
-  for (to_book, meddling, pause) in steps {
-    meddle(edit week, edit watcher, :book(to_book))
-    meddle(edit week, edit watcher, meddling)
+  for (to_book, step, pause) in steps {
+    for meddling in [Meddling.book(to_book), step] {
+      meddle(edit week, meddling)
+      watcher.follow(meddling)
+    }
+
     week.run_until(week.now + pause)
     watcher.wait(pause)
     expect week.texts_by_hand == watcher.week.texts_by_hand

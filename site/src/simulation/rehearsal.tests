@@ -1,8 +1,8 @@
 import ../city/city { Carrier }
-import ../city/outage { Fault }
 import ../console/helpers as console_helpers { rules_of }
 import ../console/texting { TextingRule }
 import ./helpers { lagos, opening_week }
+import ./meddling { Meddling, meddle }
 
 // In time, urgent in time, spent, wasted and unannounced.
 fn figures(week: Week) -> List<Int> {
@@ -59,11 +59,12 @@ test "outages are rehearsed up to the week's last minute" {
   expect_the_same_again(week)
 }
 
-type Meddling = outage(Carrier?, Fault, minutes: u8) | end_outage(u8)
+// Outages are all that a rehearsal repeats of what the lead did.
+type Step = Meddling where it is :outage(_, _, _) | :end_outage(_)
 type Pause = Int where 0 <= it <= 70
 
 test "with the real rules and budget, a rehearsal is the real week, whatever its outages" (
-  steps: [(Meddling, Pause); 5],
+  steps: [(Step, Pause); 6],
   chosen: [TextingRule; 5],
   texts: u8,
 ) {
@@ -71,15 +72,8 @@ test "with the real rules and budget, a rehearsal is the real week, whatever its
   city = City { ..lagos, updates: lagos.updates.filter(it => it.phone % 3 == 0) }
   var week = Week(city, 6 * Int(texts), rules_of(chosen))
   week.run_until(540)
-  for (meddling, pause) in steps {
-    match meddling {
-      :outage(only, fault, minutes) =>
-        week.start_outage(Carrier.all.filter(it => only is none or only == it), fault, minutes)
-      :end_outage(which) => if not week.outages.is_empty() {
-        week.end_outage(Int(which) % week.outages.size)
-      }
-    }
-
+  for (step, pause) in steps {
+    meddle(edit week, step)
     week.run_until(week.now + pause)
   }
 

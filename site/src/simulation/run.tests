@@ -1,12 +1,11 @@
 import ../city/city { Carrier, Customer }
-import ../city/outage { Fault }
 import ../city/routine { Diary }
-import ../console/helpers as console_helpers { rules_of, rules_with }
-import ../console/texting { TextingRule }
+import ../console/helpers as console_helpers { rules_with }
 import ../rules/clock { time_text }
 import ../rules/outbox { Send }
 import ../rules/update { Stage }
 import ./helpers { lagos, opening_week }
+import ./meddling { Meddling, meddle }
 import ./week { Week }
 
 const tuesday = 1440
@@ -184,31 +183,19 @@ fn expect_a_thrifty_minute(edit week: Week) {
   }
 }
 
-type Meddling =
-  | outage(Fault, is_everywhere: Bool)
-  | end_outages
-  | text_by_hand(u8)
-  | rules([TextingRule; 5])
-
+// The test passes the time itself, to look at every minute. It books nothing, since it takes each
+// text that goes as the clock moves for the console's own.
+type Step = Meddling where it is :long_outage(_, _) | :end_outages | :text_phone(_) | :rules(_)
 type Pause = Int where 0 <= it <= 130
 
 test "whatever the lead does, a network that isn't answering gets a text an hour at most" (
-  steps: [(Meddling, Pause); 5],
+  steps: [(Step, Pause); 5],
   is_rich: Bool,
 ) {
   set_time_limit(120s)
   var week = busy_tuesday(if is_rich { 6000 } else { 1200 })
-  for (meddling, pause) in steps {
-    match meddling {
-      :outage(fault, is_everywhere) =>
-        week.start_outage(if is_everywhere { Carrier.all } else { [:mtn] }, fault, 180)
-      :end_outages => for index in 0..week.outages.size { week.end_outage(index) }
-      :rules(chosen) => week.set_rules(rules_of(chosen))
-      :text_by_hand(phone) => for id in week.console().outbox.waiting_for(phone % 8) {
-        week.text_by_hand(id)
-      }
-    }
-
+  for (step, pause) in steps {
+    meddle(edit week, step)
     for _ in 0..pause { expect_a_thrifty_minute(edit week) }
   }
 }

@@ -1,9 +1,10 @@
 import ../city/city { Customer }
 import ../city/routine { Diary }
-import ../console/helpers as console_helpers { rules_of, rules_with }
+import ../console/helpers as console_helpers { rules_with }
 import ../console/texting { TextingRule }
 import ../rules/update { Stage, Update }
 import ./helpers { lagos, opening_week, sleepers, tuesday_at_11 }
+import ./meddling { Meddling, meddle }
 import ./tally { Tally, urgent_tally }
 
 // Bisi is online from 13:00 to 13:20 every day, but her battery is dead on Wednesday evening.
@@ -83,26 +84,6 @@ test "no text goes to lesser news while a sleeper's urgent news goes without" (
   }
 }
 
-type Meddling =
-  | pass_time(u8)
-  | outage(Carrier?, Fault, u8)
-  | end_outages
-  | limit(u8)
-  | rules([TextingRule; 5])
-  | text_everyone
-
-fn meddle(edit week: Week, meddling: Meddling) {
-  match meddling {
-    :pass_time(minutes) => week.run_until(week.now + minutes)
-    :outage(only, fault, minutes) =>
-      week.start_outage(Carrier.all.filter(it => only is none or only == it), fault, minutes)
-    :end_outages => for index in 0..week.outages.size { week.end_outage(index) }
-    :limit(naira) => week.set_daily_limit(naira)
-    :rules(chosen) => week.set_rules(rules_of(chosen))
-    :text_everyone => for id in 0..week.console().outbox.messages.size { week.text_by_hand(id) }
-  }
-}
-
 // Follows each message from the outbox to its phone and back, with none of the claims' helpers.
 fn expect_honest(run: Run) {
   for phone, handset in run.network.handsets {
@@ -131,8 +112,16 @@ fn expect_honest(run: Run) {
   }
 }
 
+type Step = Meddling
+  where it is :pass_time(_)
+    | :outage(_, _, _)
+    | :end_outages
+    | :limit(_)
+    | :rules(_)
+    | :text_everyone
+
 test "whatever the lead does, phones show what was sent and receipts tell the truth" (
-  steps: [Meddling; 6],
+  steps: [Step; 8],
 ) {
   set_time_limit(120s)
   var week = Week(City { ..lagos, updates: lagos.updates.filter(it => it.phone % 6 == 0) }, 900)
