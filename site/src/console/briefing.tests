@@ -2,7 +2,7 @@ fn news(phone: Size) -> Update {
   Update { order: phone, phone, stage: :arriving, created_at: 1440 + 595 }
 }
 
-test "one lost text holds back its own phone's and no other, even on a quiet network" {
+test "a text with no receipt makes only its own phone unreachable, even on a quiet network" {
   is_glo_heard = each(false, true)
   var watch = Watch([:glo, :glo, :glo, :mtn]), outbox = Outbox(60)
   watch.observe([true; 4], 600)
@@ -11,8 +11,8 @@ test "one lost text holds back its own phone's and no other, even on a quiet net
   watch.observe([false, false, is_glo_heard, false], 1440 + 600)
 
   briefing = Briefing(outbox, Demand(), TextingRules(), 1440 + 600)
-  silences = Silences(watch.carriers)
-  expect briefing.facts_for(news(0), watch, outbox.budget, silences).seems_dead
-  expect not briefing.facts_for(news(1), watch, outbox.budget, silences).seems_dead
-  expect not briefing.facts_for(news(3), watch, outbox.budget, silences).seems_dead
+  unanswered = UnansweredTexts(watch.carriers)
+  expect briefing.facts_for(news(0), watch, outbox.budget, unanswered).is_phone_unreachable
+  expect not briefing.facts_for(news(1), watch, outbox.budget, unanswered).is_phone_unreachable
+  expect not briefing.facts_for(news(3), watch, outbox.budget, unanswered).is_phone_unreachable
 }

@@ -16,31 +16,32 @@ pub table Strategy | label: Str         | summary: Str {
   push_only        | "Never text"       | "Waits for each phone to wake"
 }
 
-// What the console knows as it decides. `seems_dead` says that a recent text to this phone got no
-// receipt, `held_until` is the next trial of a network that isn't answering, `reserve` is how many
-// texts more urgent news will need today, and `rule` is the lead's for this update's stage.
+// What the console knows as it decides. There are two hold-backs: `is_phone_unreachable` is the one
+// for a phone, and `next_trial` is set while a network that isn't answering waits for its trial.
+// `reserve` is how many texts more urgent news will need today, and `rule` is the lead's for this
+// update's stage.
 pub data Facts {
   is_online: Bool,
   is_network_quiet: Bool,
-  seems_dead: Bool,
-  held_until: Int?,
+  is_phone_unreachable: Bool,
+  next_trial: Int?,
   forecast: Forecast,
   texts_left: Int,
   reserve: Int,
   rule: TextingRule,
 }
 
-pub table Decision | channel: Channel? {
-  push             | :push
-  text             | :text
-  await_receipt    | none
-  await_phone      | none
-  await_trial      | none
-  ruled_out        | none
-  save_budget      | none
-  out_of_budget    | none
-  unreachable      | none
-  too_late         | none
+pub table Decision  | channel: Channel? {
+  push              | :push
+  text              | :text
+  await_receipt     | none
+  await_phone       | none
+  await_trial       | none
+  ruled_out         | none
+  save_budget       | none
+  out_of_budget     | none
+  phone_unreachable | none
+  too_late          | none
 }
 
 pub fn Strategy.decide(self, message: Message, facts: Facts, now: Minute) -> Decision {
@@ -66,13 +67,13 @@ pub fn Strategy.decide(self, message: Message, facts: Facts, now: Minute) -> Dec
         and (message.pushed_at is not some(at) or at + 5 <= now)
         and facts.texts_left > facts.reserve
         and facts.texts_left != 0
-        and facts.held_until is none
-        and not facts.seems_dead)
+        and facts.next_trial is none
+        and not facts.is_phone_unreachable)
   }
 
   // A network that isn't answering gets no text before its trial. A phone that's online has just
   // answered for it.
-  claim if self == :learned and result == :text { facts.is_online or facts.held_until is none }
+  claim if self == :learned and result == :text { facts.is_online or facts.next_trial is none }
 
   // No strategy says that it's paying for a text that's a repeat, or would land too late.
   claim if result == :text {
@@ -138,7 +139,7 @@ fn weigh(facts: Facts) -> Decision {
 
   // News that the reserve rules out wouldn't get the trial, so it isn't said to be waiting for one.
   can_pay = facts.texts_left > facts.reserve
-  if can_pay and facts.held_until is not none { return :await_trial }
-  if facts.seems_dead { return :unreachable }
+  if can_pay and facts.next_trial is not none { return :await_trial }
+  if facts.is_phone_unreachable { return :phone_unreachable }
   if can_pay { :text } else { :save_budget }
 }

@@ -3,8 +3,8 @@ import ../rules/update { Stage, Update }
 const sleeper = Facts {
   is_online: false,
   is_network_quiet: false,
-  seems_dead: false,
-  held_until: none,
+  is_phone_unreachable: false,
+  next_trial: none,
   forecast: Forecast { minutes: 90, days_online: 1, days: 4 },
   texts_left: 10,
   reserve: 9,
@@ -25,19 +25,19 @@ test "the console waits for a phone that usually wakes, unless its network is qu
   expect learned(Facts { ..regular, is_network_quiet: true }) == :text
 }
 
-test "the console keeps its money when it's short, or a text would be lost" {
+test "the console keeps its money when it's short, or the phone is unreachable" {
   expect learned(Facts { ..sleeper, reserve: 10 }) == :save_budget
   expect learned(Facts { ..sleeper, texts_left: 0 }) == :out_of_budget
-  expect learned(Facts { ..sleeper, seems_dead: true }) == :unreachable
+  expect learned(Facts { ..sleeper, is_phone_unreachable: true }) == :phone_unreachable
 }
 
 test "only a text that the console could pay for waits for a trial" {
-  held = Facts { ..sleeper, held_until: 640 }
+  held = Facts { ..sleeper, next_trial: 640 }
   expect learned(held) == :await_trial
-  expect learned(Facts { ..held, seems_dead: true }) == :await_trial
+  expect learned(Facts { ..held, is_phone_unreachable: true }) == :await_trial
   expect learned(Facts { ..held, reserve: 10 }) == :save_budget
   expect learned(Facts { ..held, texts_left: 0 }) == :out_of_budget
-  expect learned(Facts { ..regular, held_until: 640 }) == :await_phone
+  expect learned(Facts { ..regular, next_trial: 640 }) == :await_phone
   expect Strategy.all.map(it => it.decide(news(:arriving), held, 600))
     == [:await_trial, :text, :text, :await_phone]
 }
@@ -71,8 +71,8 @@ test "Always ignores the forecast, but not the money, the hold-backs or the last
   expect learned(keen) == :text
   expect learned(Facts { ..keen, reserve: 10 }) == :save_budget
   expect learned(Facts { ..keen, texts_left: 0 }) == :out_of_budget
-  expect learned(Facts { ..keen, seems_dead: true }) == :unreachable
-  expect learned(Facts { ..keen, held_until: 640 }) == :await_trial
+  expect learned(Facts { ..keen, is_phone_unreachable: true }) == :phone_unreachable
+  expect learned(Facts { ..keen, next_trial: 640 }) == :await_trial
   expect Strategy.learned.decide(news(:arriving), keen, 624) == :too_late
   expect learned(Facts { ..keen, is_online: true }) == :push
 }
@@ -81,7 +81,7 @@ test "Never is the reason whatever else holds, and a stuck push is only pushed a
   barred = Facts { ..each(sleeper, regular), rule: :never_text }
   expect learned(barred) == :ruled_out
   expect learned(Facts { ..barred, is_network_quiet: true }) == :ruled_out
-  expect learned(Facts { ..barred, held_until: 640 }) == :ruled_out
+  expect learned(Facts { ..barred, next_trial: 640 }) == :ruled_out
   expect learned(Facts { ..barred, texts_left: 0 }) == :ruled_out
 
   stuck = Message { ..news(:arriving), pushed_at: 600 }

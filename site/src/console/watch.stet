@@ -1,5 +1,5 @@
 // All that the console has learned by listening. The app checks in each minute that it has data,
-// and nobody tells the console why a phone is silent, or that there's an outage.
+// and nobody tells the console why a phone is offline, or that there's an outage.
 import ../city/city { Carrier }
 import ../rules/clock { Minute }
 import ../rules/update { Update }
@@ -30,14 +30,15 @@ pub fn Watch.observe(edit self, has_checked_in: [Bool], now: Minute) {
   }
 
   for carrier in Carrier.all {
-    if not is_heard[Int(carrier)] and @is_silence_odd(carrier, now) {
+    if not is_heard[Int(carrier)] and @counts_as_quiet(carrier, now) {
       @quiet[Int(carrier)].note(now)
     }
   }
 }
 
-// It takes two missing phones to cast doubt on a network, but only one to keep that doubt alive.
-fn Watch.is_silence_odd(self, carrier: Carrier, now: Minute) -> Bool {
+// Whether a network with no check-in this minute is quiet. It takes two missing phones to make it
+// so, but only one to keep it so.
+fn Watch.counts_as_quiet(self, carrier: Carrier, now: Minute) -> Bool {
   was_quiet = now > 0 and @is_quiet(carrier, now - 1)
   @usually_online(carrier, now) >= if was_quiet { 1 } else { 2 }
 }

@@ -20,7 +20,7 @@ test "one check-in shows that its own network is up" {
   expect not heard.is_quiet(:glo, 1440 + 600) and unheard.is_quiet(:glo, 1440 + 600)
 }
 
-test "one missing phone keeps a network in doubt, but doesn't put it there" {
+test "one missing phone keeps a network quiet, but doesn't make it so" {
   var watch = after_monday()
   for minute in [601, 603] { watch.observe([true, false, false, false], minute) }
   for minute in 600..=603 { watch.observe([false; 4], 1440 + minute) }

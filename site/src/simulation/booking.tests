@@ -196,7 +196,7 @@ test "a week with bookings is the week of a lead who watches the clock and texts
     for i, run in week.runs {
       twin = watcher.week.runs[i]
       expect run.outbox.sends == twin.outbox.sends and run.outbox.messages == twin.outbox.messages
-      expect run.outbox.budget == twin.outbox.budget and run.silences == twin.silences
+      expect run.outbox.budget == twin.outbox.budget and run.unanswered == twin.unanswered
     }
   }
 }

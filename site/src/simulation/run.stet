@@ -4,9 +4,9 @@ import ../city/network { Network, is_displayed, only_gained }
 import ../city/outage { Link }
 import ../console/briefing { Briefing }
 import ../console/demand { Demand }
-import ../console/silence { Silence, Silences }
 import ../console/strategy { Strategy }
 import ../console/texting { TextingRules }
+import ../console/unanswered { NetworkRecord, UnansweredTexts }
 import ../console/watch { Watch }
 import ../rules/clock { Minute, day_of }
 import ../rules/handset { Handset, Receipt }
@@ -18,7 +18,7 @@ pub type Run {
   pub readonly key strategy: Strategy,
   pub readonly outbox: Outbox,
   pub readonly network: Network,
-  pub readonly silences: Silences,
+  pub readonly unanswered: UnansweredTexts,
 }
   // The network has carried just what the outbox sent.
   claim @network.carried == @outbox.sends and @network.clock == @outbox.clock
@@ -30,19 +30,19 @@ pub type Run {
   }
   // Every text counts against its network, whoever sent it, until that's next heard from.
   claim every carrier: Carrier {
-    silence = @silences.of(carrier)
-    silence.heard_at <= @outbox.clock
-      and silence.texts == @outbox.sends.count(
-        it => is_text_to(it, carrier, @silences.carriers) and it.at > silence.heard_at
+    record = @unanswered.of(carrier)
+    record.heard_at <= @outbox.clock
+      and record.texts == @outbox.sends.count(
+        it => is_text_to(it, carrier, @unanswered.carriers) and it.at > record.heard_at
       )
       and every send in @outbox.sends {
-        if is_text_to(send, carrier, @silences.carriers) { send.at <= silence.last_text_at }
+        if is_text_to(send, carrier, @unanswered.carriers) { send.at <= record.last_text_at }
       }
   }
   // Only a receipt or a check-in counts as hearing from a network.
   claim every method except [catch_up, hear_check_ins] {
     every carrier: Carrier {
-      @silences.of(carrier).heard_at == (old @silences).of(carrier).heard_at
+      @unanswered.of(carrier).heard_at == (old @unanswered).of(carrier).heard_at
     }
   }
   // What has happened stands, and only setting the budget moves a limit.
@@ -52,7 +52,7 @@ pub type Run {
 // No send is struck from the record, no confirmation undone, and nothing wiped from a screen.
 pub spec fn follows(was: Run, run: Run) -> Bool {
   run.strategy == was.strategy
-    and run.silences.carriers == was.silences.carriers
+    and run.unanswered.carriers == was.unanswered.carriers
     and every i, send in was.outbox.sends { run.outbox.sends.get(i) == send }
     and stay_confirmed(was.outbox.messages, run.outbox.messages)
     and only_gained(was.network.handsets, run.network.handsets)
@@ -117,7 +117,7 @@ pub fn Run.new(strategy: Strategy, city: City, daily_limit: Size) -> Run {
     strategy,
     outbox: Outbox(daily_limit),
     network: Network(city.customers.size, city.seed, city.loss_rate),
-    silences: Silences(city.customers.map(customer => customer.carrier)),
+    unanswered: UnansweredTexts(city.customers.map(customer => customer.carrier)),
   }
 }
 
@@ -134,17 +134,17 @@ pub fn Run.catch_up(edit self, fresh: [Update], links: [Link], now: Minute) {
 
   // A network is heard from if a receipt has just confirmed a message for one of its phones.
   claim every carrier: Carrier {
-    @silences.of(carrier).heard_at
-      == if has_receipt(carrier, @silences.carriers, @outbox.messages, now) {
+    @unanswered.of(carrier).heard_at
+      == if has_receipt(carrier, @unanswered.carriers, @outbox.messages, now) {
         now
       } else {
-        (old @silences).of(carrier).heard_at
+        (old @unanswered).of(carrier).heard_at
       }
   }
 
   receipts = @network.advance(links, now)
   prove are_displayed(@outbox.messages, @network.handsets)
-  take_receipts(receipts, edit @outbox, edit @silences, now)
+  take_receipts(receipts, edit @outbox, edit @unanswered, now)
   prove are_displayed(@outbox.messages, @network.handsets)
   @outbox.expire(now)
   for update in fresh {
@@ -156,12 +156,18 @@ pub fn Run.catch_up(edit self, fresh: [Update], links: [Link], now: Minute) {
 }
 
 // A slow receipt counts as hearing from its network in the minute that it comes back.
-fn take_receipts(receipts: [Receipt], edit outbox: Outbox, edit silences: Silences, now: Minute) {
+fn take_receipts(
+  receipts: [Receipt],
+  edit outbox: Outbox,
+  edit unanswered: UnansweredTexts,
+  now: Minute,
+) {
   proved require now > outbox.clock
   claim outbox.clock <= now
     and outbox.sends == old outbox.sends
     and outbox.budget == old outbox.budget
-  claim outbox.updates() == (old outbox).updates() and silences.carriers == old silences.carriers
+  claim outbox.updates() == (old outbox).updates()
+    and unanswered.carriers == old unanswered.carriers
   claim stay_confirmed(old outbox.messages, outbox.messages)
   claim only_confirms(old outbox.messages, outbox.messages, receipts)
   claim every receipt in receipts {
@@ -171,17 +177,17 @@ fn take_receipts(receipts: [Receipt], edit outbox: Outbox, edit silences: Silenc
   }
 
   claim every carrier: Carrier {
-    was = (old silences).of(carrier)
-    silences.of(carrier)
-      == if has_receipt(carrier, silences.carriers, outbox.messages, now) {
-        Silence { ..was, heard_at: now, texts: 0 }
+    was = (old unanswered).of(carrier)
+    unanswered.of(carrier)
+      == if has_receipt(carrier, unanswered.carriers, outbox.messages, now) {
+        NetworkRecord { ..was, heard_at: now, texts: 0 }
       } else {
         was
       }
   }
 
   for receipt in receipts {
-    if outbox.confirm(receipt, now) { silences.hear_from(receipt.shown.update.phone, now) }
+    if outbox.confirm(receipt, now) { unanswered.hear_from(receipt.shown.update.phone, now) }
   }
 }
 
@@ -195,16 +201,16 @@ pub fn Run.hear_check_ins(edit self, watch: Watch, now: Minute) {
   proved require now == @outbox.clock
   claim identical(@outbox, old @outbox)
   claim every carrier: Carrier {
-    @silences.of(carrier).heard_at
-      == if has_checked_in(carrier, @silences.carriers, watch, now) {
+    @unanswered.of(carrier).heard_at
+      == if has_checked_in(carrier, @unanswered.carriers, watch, now) {
         now
       } else {
-        (old @silences).of(carrier).heard_at
+        (old @unanswered).of(carrier).heard_at
       }
   }
 
-  for phone in 0..@silences.carriers.size {
-    if watch.is_online(phone, now) { @silences.hear_from(phone, now) }
+  for phone in 0..@unanswered.carriers.size {
+    if watch.is_online(phone, now) { @unanswered.hear_from(phone, now) }
   }
 }
 
@@ -216,10 +222,10 @@ pub fn Run.dispatch(
   links: [Link],
   now: Minute,
 ) {
-  proved require now == @outbox.clock and watch.carriers == @silences.carriers
+  proved require now == @outbox.clock and watch.carriers == @unanswered.carriers
   proved require every carrier: Carrier {
-    if has_checked_in(carrier, @silences.carriers, watch, now) {
-      @silences.of(carrier).heard_at == now
+    if has_checked_in(carrier, @unanswered.carriers, watch, now) {
+      @unanswered.of(carrier).heard_at == now
     }
   }
 
@@ -241,7 +247,7 @@ pub fn Run.dispatch(
   claim before Outbox.send(outbox, id, channel, _) {
     if old @strategy == :learned and channel == :text {
       carrier = watch.carriers[outbox.messages[id].update.phone]
-      heard_at = (old @silences).of(carrier).heard_at
+      heard_at = (old @unanswered).of(carrier).heard_at
       outbox.sends.count(it => is_text_to(it, carrier, watch.carriers) and it.at > heard_at) < 3
         or every send in outbox.sends {
           if is_text_to(send, carrier, watch.carriers) { send.at + 60 <= now }
@@ -275,17 +281,17 @@ pub fn Run.dispatch(
     invariant if old @strategy == :learned { obeys(old @outbox.sends, @outbox.sends, rules) }
 
     message = @outbox.messages[id]
-    facts = briefing.facts_for(message.update, watch, @outbox.budget, @silences)
+    facts = briefing.facts_for(message.update, watch, @outbox.budget, @unanswered)
     decision = @strategy.decide(message, facts, now)
 
     // The hourly trial rests on these two steps, and needs a far longer search without them.
-    spec silence = @silences.of(watch.carriers[message.update.phone])
+    spec record = @unanswered.of(watch.carriers[message.update.phone])
 
     // A phone that's online has just answered for its network.
-    prove if facts.is_online { silence.texts == 0 }
+    prove if facts.is_online { record.texts == 0 }
 
     // A network that isn't held back is answering, or is due its trial.
-    prove if facts.held_until is none { silence.texts < 3 or silence.last_text_at + 60 <= now }
+    prove if facts.next_trial is none { record.texts < 3 or record.last_text_at + 60 <= now }
     if decision.channel is some(channel) { @send(id, channel, links, now) }
   }
 }
@@ -305,7 +311,7 @@ pub fn Run.send(edit self, id: Size, channel: Channel, links: [Link], now: Minut
 
   send = @outbox.send(id, channel, now) else return
   @network.carry(send, links[send.update.phone])
-  if channel == :text { @silences.note_text(send.update.phone, now) }
+  if channel == :text { @unanswered.note_text(send.update.phone, now) }
 }
 
 pub fn Run.set_daily_limit(edit self, limit: Size, now: Minute) {

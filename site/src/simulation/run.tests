@@ -56,17 +56,17 @@ fn texts(run: Run) -> List<Text> {
 }
 
 fn next_trial(week: Week) -> Text? {
-  week.console().silences.held_until(:glo, week.now).map(at => time_text(at))
+  week.console().unanswered.next_trial(:glo, week.now).map(at => time_text(at))
 }
 
-const unanswered: List<(Size, Stage, Int)> = [
+const four_updates: List<(Size, Stage, Int)> = [
   (0, :on_the_way, 2), (1, :on_the_way, 8), (2, :on_the_way, 9), (3, :packed, 20),
 ]
 
 const first_three: List<Text> = ["0 at 12:02", "1 at 12:08", "2 at 12:09"]
 
 test "three unanswered texts hold back a fourth, but only the console's and only on that network" {
-  var week = quiet_glo(unanswered + [(7, :on_the_way, 21)], dead: [0, 1, 2])
+  var week = quiet_glo(four_updates + [(7, :on_the_way, 21)], dead: [0, 1, 2])
   week.run_until(noon + 68)
   expect week.watch.is_quiet(:glo, week.now)
   expect texts(week.console()) == first_three + ["7 at 12:21"] and next_trial(week) == "13:09"
@@ -74,7 +74,7 @@ test "three unanswered texts hold back a fourth, but only the console's and only
 }
 
 test "the trial goes to the most urgent news alone, and with no receipt the next is an hour later" {
-  var week = quiet_glo(unanswered + [(4, :arriving, 60)], dead: [0, 1, 2, 4])
+  var week = quiet_glo(four_updates + [(4, :arriving, 60)], dead: [0, 1, 2, 4])
   week.run_until(noon + 128)
   expect texts(week.console()) == first_three + ["4 at 13:09"] and next_trial(week) == "14:09"
   week.run_until(noon + 129)
@@ -82,13 +82,13 @@ test "the trial goes to the most urgent news alone, and with no receipt the next
 }
 
 test "texts resume in the minute of the trial's receipt" {
-  var week = quiet_glo(unanswered + [(4, :arriving, 60)], dead: [0, 1, 2])
+  var week = quiet_glo(four_updates + [(4, :arriving, 60)], dead: [0, 1, 2])
   week.run_until(noon + 71)
   expect texts(week.console()) == first_three + ["4 at 13:09", "3 at 13:11"]
 }
 
 test "a text by hand is sent and billed, and puts off the next trial" {
-  var week = quiet_glo(unanswered, dead: [0, 1, 2, 3])
+  var week = quiet_glo(four_updates, dead: [0, 1, 2, 3])
   week.run_until(noon + 40)
   week.text_by_hand(3)
   expect texts(week.console()) == first_three + ["3 at 12:40"] and next_trial(week) == "13:40"
@@ -117,7 +117,7 @@ test "texts in the minute that a network was heard from don't count against it" 
 }
 
 test "a trial doesn't spend the reserve, and waits for news that may" {
-  var week = quiet_glo(unanswered + [(4, :arriving, 80)], dead: [0, 1, 2, 3, 4])
+  var week = quiet_glo(four_updates + [(4, :arriving, 80)], dead: [0, 1, 2, 3, 4])
   week.run_until(noon + 20)
   week.set_daily_limit(24)
   week.run_until(noon + 80)
@@ -125,7 +125,7 @@ test "a trial doesn't spend the reserve, and waits for news that may" {
 }
 
 test "a stage that's set to Never gets no text on a quiet network, not even a trial" {
-  var week = quiet_glo(unanswered + [(4, :arriving, 60)], dead: [0, 1, 2])
+  var week = quiet_glo(four_updates + [(4, :arriving, 60)], dead: [0, 1, 2])
   week.set_rules(rules_with(:never_text, [:arriving]))
   week.run_until(noon + 128)
   expect week.watch.is_quiet(:glo, week.now)
@@ -177,9 +177,9 @@ fn expect_a_thrifty_minute(edit week: Week) {
 
   // Nor is a network held back for any longer than the model says.
   for carrier in Carrier.all[..2] {
-    held_until = week.console().silences.held_until(carrier, week.now)
+    held = week.console().unanswered.next_trial(carrier, week.now)
     trial = model_trial(week, carrier, sends)
-    expect held_until == if trial is some(at) and at > week.now { trial } else { none }
+    expect held == if trial is some(at) and at > week.now { trial } else { none }
   }
 }
 

@@ -33,7 +33,7 @@ pub type Week {
   claim every i, run in @runs { Int(run.strategy) == i }
   // The console knows each phone's network.
   claim @watch.carriers == @city.customers.map(customer => customer.carrier)
-  claim every run in @runs { run.silences.carriers == @watch.carriers }
+  claim every run in @runs { run.unanswered.carriers == @watch.carriers }
   // Every rule is judged by the time on the page's clock, and that never goes back.
   claim every run in @runs { run.outbox.clock == @now }
   claim every method { @now >= old @now }

@@ -30,7 +30,7 @@ test "the same update costs a text on Monday, and waits for a free push on Tuesd
   expect messages.map(it => (it.outcome(), it.delay())) == [(:by_text, 1), (:by_push, 31)]
 }
 
-test "after a text is lost, the next to that phone is held for half an hour" {
+test "after a text gets no receipt, its phone is unreachable for half an hour" {
   evening = 2 * 1440 + 1100
   week = one_phone([(:on_the_way, evening), (:on_the_way, evening + 10)])
   expect week.console().outbox.sends.map(send => send.at - evening) == [0, 30]

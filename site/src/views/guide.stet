@@ -1,6 +1,6 @@
 import icons { Icon }
 import widgets/shortcuts
-import ../console/silence { trial_gap, unanswered_limit }
+import ../console/unanswered { trial_gap, unanswered_limit }
 import ../rules/budget { text_price }
 import ../rules/clock { span_text }
 import ../rules/update { Stage }

@@ -33,7 +33,7 @@ view Entry(id: Size, message: Message) {
     @update,
     session.week.watch,
     session.week.console().outbox.budget,
-    session.week.console().silences,
+    session.week.console().unanswered,
   )
   live decision = Strategy.learned.decide(message, @facts, session.now)
   live replaced = session.messages.last_where(

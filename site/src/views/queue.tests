@@ -56,7 +56,7 @@ test "the lead can't text by hand in an update's last minute, and is told why" {
   expect tab.is_disabled("Text ₦6: order 1095")
 }
 
-test "a text that's held for a silent network gives the next trial, which a text by hand puts off" {
+test "a text that's held back for its network gives the next trial, which a text by hand puts off" {
   var week = opening_week()
   week.set_daily_limit(1800)
   week.start_outage([:glo], :blackout, 180)

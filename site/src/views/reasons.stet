@@ -4,16 +4,16 @@ import ../console/strategy { Decision, Facts }
 import ../rules/clock { time_text }
 
 pub table headline(decision: Decision) -> Str {
-  :push          => "Pushing."
-  :text          => "Paying for a text."
-  :await_receipt => "Sent, but not confirmed."
-  :await_phone   => "Waiting for it to wake."
-  :await_trial   => "Holding back a text."
-  :ruled_out     => "Not texting."
-  :save_budget   => "Saving the money."
-  :out_of_budget => "No money for a text."
-  :unreachable   => "Holding back a text."
-  :too_late      => "Too late for a text."
+  :push              => "Pushing."
+  :text              => "Paying for a text."
+  :await_receipt     => "Sent, but not confirmed."
+  :await_phone       => "Waiting for it to wake."
+  :await_trial       => "Holding back a text."
+  :ruled_out         => "Not texting."
+  :save_budget       => "Saving the money."
+  :out_of_budget     => "No money for a text."
+  :phone_unreachable => "Holding back a text."
+  :too_late          => "Too late for a text."
 }
 
 pub fn reason(decision: Decision, facts: Facts) -> Text {
@@ -26,12 +26,12 @@ pub fn reason(decision: Decision, facts: Facts) -> Text {
     :text | :await_phone => odds(facts.forecast)
     :await_receipt => "No receipt has come back."
     :await_trial => {
-      trial_at = facts.held_until else panic("only a held text waits for a trial")
+      trial_at = facts.next_trial else panic("only a held text waits for a trial")
       "Its network is not answering. The next trial is at {time_text(trial_at)}."
     }
     :save_budget => "What's left, enough for {facts.texts_left.with_noun("text", "texts")}, is kept for more urgent news."
     :out_of_budget => "Today's budget is spent."
-    :unreachable => "A recent one got no receipt, so the phone may be off."
+    :phone_unreachable => "A recent one got no receipt, so the phone may be off."
     :too_late => "It would land as the update expires."
   }
 }
