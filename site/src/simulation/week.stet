@@ -1,8 +1,9 @@
 // The whole simulation, as one value that moves forward a minute at a time.
 import ../city/city { Carrier, City }
 import ../city/outage { Fault, Link, Outage, faults_on }
+import ../console/briefing { Briefing }
 import ../console/demand { Demand }
-import ../console/strategy { Strategy }
+import ../console/strategy { Decision, Facts, Strategy }
 import ../console/texting { TextingRules }
 import ../console/watch { Watch }
 import ../rules/clock { Minute, day_length, days_in_week, last_minute }
@@ -142,6 +143,16 @@ pub fn Week.for_rehearsal(
 
 // The run that the page shows, and that the operations lead can step into.
 pub fn Week.console(self) -> read Run { @runs[Int(Strategy.learned)] }
+
+// What the console would do with a waiting message as things stand, and the facts that it goes by.
+pub data Plan { decision: Decision, facts: Facts }
+
+pub fn Week.plan_for(self, message: Message) -> Plan {
+  run = @console()
+  briefing = Briefing(run.outbox, @demand, @rules, @now)
+  facts = briefing.facts_for(message.update, @watch, run.outbox.budget, run.unanswered)
+  Plan { decision: run.strategy.decide(message, facts, @now), facts }
+}
 
 pub fn Week.is_over(self) -> Bool { @now == last_minute }
 

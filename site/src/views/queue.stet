@@ -1,8 +1,6 @@
 // The messages that are waiting for one phone, and what the console is doing about each.
 import icons { Icon }
 import ../city/city { Customer }
-import ../console/briefing { Briefing }
-import ../console/strategy { Strategy }
 import ../rules/budget { text_price }
 import ../rules/clock { span_text }
 import ../rules/message { Message }
@@ -27,15 +25,8 @@ pub view Queue(customer: Customer) {
 
 view Entry(id: Size, message: Message) {
   live update = message.update
-  live briefing =
-    Briefing(session.week.console().outbox, session.week.demand, session.week.rules, session.now)
-  live facts = @briefing.facts_for(
-    @update,
-    session.week.watch,
-    session.week.console().outbox.budget,
-    session.week.console().unanswered,
-  )
-  live decision = Strategy.learned.decide(message, @facts, session.now)
+  live plan = session.week.plan_for(message)
+  live has_money = @plan.facts.texts_left > 0
   live replaced = session.messages.last_where(
     it => it.update.order == @update.order and it.replaced_at == @update.created_at
   )
@@ -51,17 +42,17 @@ view Entry(id: Size, message: Message) {
         if @replaced is some(older) { " · replaced “{older.update.stage.label}”" }
       </p>
     </div>
-    <p class="why"><b>{headline(@decision)}</b>" {reason(@decision, @facts)}"</p>
+    <p class="why"><b>{headline(@plan.decision)}</b>" {reason(@plan.decision, @plan.facts)}"</p>
     <div class="texts">
       <button
         class="small"
         aria-label="Text {naira(text_price)}: order {@update.order}"
-        disabled={not message.is_textable(session.now) or @facts.texts_left == 0}
+        disabled={not message.is_textable(session.now) or not @has_money}
         on.click={session.text_by_hand(id)}
       >
         if message.texted_at is none { "Text {naira(text_price)}" } else { "Texted" }
       </button>
-      <BookingButton id={id} message={message} has_money={@facts.texts_left > 0}/>
+      <BookingButton id={id} message={message} has_money={@has_money}/>
     </div>
   </li>
 }
