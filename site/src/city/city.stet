@@ -50,8 +50,14 @@ pub data Customer {
 // `loss_rate` is the share of messages and receipts that vanish on the way.
 pub data City { seed: Int, customers: List<Customer>, updates: List<Update>, loss_rate: F64 = 0.04 }
 
+// A week starts in minute 0, and takes in a minute's news as it moves on to that minute. So it
+// could miss an update that's out of order, and would never queue one that's dated minute 0.
+pub spec fn City.is_playable(self) -> Bool {
+  are_in_order(@updates) and every update in @updates { update.created_at > 0 }
+}
+
 pub fn City.new(seed: Int) -> City {
-  claim are_in_order(result.updates) and every update in result.updates { update.created_at > 0 }
+  claim result.is_playable()
 
   var rng = random.new(seed)
   customers = List.filled_by(names.size, phone => new_customer(phone, edit rng))

@@ -3,7 +3,6 @@ import ../city/city { City }
 import ../city/outage { Outage }
 import ../console/texting { TextingRules }
 import ../rules/clock { Minute }
-import ../rules/update { are_in_order }
 import ./scorecard { Scorecard }
 import ./week { Week }
 
@@ -13,7 +12,7 @@ pub data Rehearsal { daily_limit: Size, card: Scorecard }
 
 // All that a rehearsal takes from the real week. It's small enough to hand to a worker.
 pub type Recording { city: Frozen<City>, outages: List<Outage>, now: Minute }
-  claim are_in_order(@city.updates) and every update in @city.updates { update.created_at > 0 }
+  claim @city.is_playable()
 
 pub fn Recording.new(week: Week) -> Recording {
   claim result.now == week.now and identical(result.city, week.city)
@@ -33,7 +32,7 @@ pub fn Recording.rehearse(self, rules: TextingRules, daily_limit: Size) -> Week 
   // It has none of the lead's texts, booked or not.
   claim Week.text_by_hand never called
 
-  var week = Week.for_rehearsal(@city, @outages, daily_limit, rules)
+  var week = Week.start(@city, daily_limit, rules, outages: @outages, is_rehearsal: true)
   week.run_until(@now)
   week
 }

@@ -9,7 +9,7 @@ import ../console/watch { Watch }
 import ../rules/clock { Minute, day_length, days_in_week, last_minute }
 import ../rules/message { Message }
 import ../rules/outbox { Send }
-import ../rules/update { Channel, Update, are_in_order }
+import ../rules/update { Channel, Update }
 import ./booking { Booking, booking_time, later_of_later }
 import ./run { Run, follows, has_same_limits, obeys }
 
@@ -39,7 +39,7 @@ pub type Week {
   claim every run in @runs { run.outbox.clock == @now }
   claim every method { @now >= old @now }
   // Each strategy has been given all the news so far, in order, and nothing else.
-  claim are_in_order(@city.updates) and every update in @city.updates { update.created_at > 0 }
+  claim @city.is_playable()
   claim every run in @runs {
     run.outbox.updates() == @city.updates[..count_until(@city.updates, @now)]
   }
@@ -61,11 +61,11 @@ pub type Week {
   // Only she changes the rules, and only her own text can go to a stage that's set to Never.
   claim every method except [set_rules] { @rules == old @rules }
   claim every method except [text_by_hand] {
-    obeys_but_for(old @bookings, old @runs[0].outbox.sends, self)
+    obeys_but_for(old @bookings, old @console().outbox.sends, self)
   }
   // Each booking is for an update that has come in, and for a minute that's still to come.
   claim every booking in @bookings {
-    booking.id < @runs[0].outbox.messages.size and @now < booking.at <= @now + 15
+    booking.id < @console().outbox.messages.size and @now < booking.at <= @now + 15
   }
   // Each leaves time for its text to land.
   claim every booking in @bookings { booking.at + 1 < @city.updates[booking.id].expires_at() }
@@ -84,7 +84,7 @@ pub type Week {
 
 // Any text since `before` for a stage that's set to Never was booked, for just that minute.
 spec fn obeys_but_for(bookings: [Booking], before: [Send], week: Week) -> Bool {
-  sends = week.runs[0].outbox.sends
+  sends = week.console().outbox.sends
   every i in before.size..sends.size {
     sends[i].channel == :push
       or week.rules.of(sends[i].update.stage) != :never_text
@@ -103,46 +103,42 @@ pub fn Week.new(
   daily_limit: Size,
   take rules: TextingRules = TextingRules(),
 ) -> Week {
-  proved require are_in_order(city.updates)
-    and every update in city.updates { update.created_at > 0 }
+  proved require city.is_playable()
   claim result.daily_limit == daily_limit and every run in result.runs {
     every day in run.outbox.budget.days { day.limit == daily_limit }
   }
 
   claim result.rules == old rules and result.runs.size == Strategy.all.size
 
-  Week {
-    daily_limit,
-    rules,
-    watch: Watch(city.customers.map(customer => customer.carrier)),
-    runs: Strategy.all.map(strategy => Run(strategy, city, daily_limit)),
-    city: Frozen.of(city),
-  }
+  Week.start(Frozen.of(city), daily_limit, rules)
 }
 
-// A week whose outages are all laid down before it starts.
-pub fn Week.for_rehearsal(
+// A rehearsal's outages are all laid down before it starts.
+internal fn Week.start(
   city: Frozen<City>,
-  take outages: List<Outage>,
   daily_limit: Size,
   take rules: TextingRules,
+  take outages: List<Outage> = [],
+  is_rehearsal: Bool = false,
 ) -> Week {
-  proved require are_in_order(city.updates)
-    and every update in city.updates { update.created_at > 0 }
+  proved require city.is_playable()
 
+  strategies: List<Strategy> = if is_rehearsal { [:learned] } else { Strategy.all }
   Week {
     city,
     daily_limit,
     rules,
     outages,
     watch: Watch(city.customers.map(customer => customer.carrier)),
-    runs: [Run(:learned, city, daily_limit)],
-    is_rehearsal: true,
+    runs: strategies.map(strategy => Run(strategy, city, daily_limit)),
+    is_rehearsal,
   }
 }
 
+const console_index = Int(Strategy.learned)
+
 // The run that the page shows, and that the operations lead can step into.
-pub fn Week.console(self) -> read Run { @runs[Int(Strategy.learned)] }
+pub fn Week.console(self) -> read Run { @runs[console_index] }
 
 // What the console would do with a waiting message as things stand, and the facts that it goes by.
 pub data Plan { decision: Decision, facts: Facts }
@@ -169,10 +165,10 @@ pub fn Week.run_until(edit self, minute: Int) {
     invariant identical(@city, old @city)
     invariant @bookings == (old @bookings).filter(booking => booking.at > @now)
     invariant every booking in old @bookings { booking.at > @now or was_tried(booking) }
-    invariant obeys_but_for(old @bookings, old @runs[0].outbox.sends, self)
+    invariant obeys_but_for(old @bookings, old @console().outbox.sends, self)
 
     proof later_of_later(old @bookings, @now)
-    @pass_minute()
+    @advance_and_try_bookings()
   }
 }
 
@@ -183,7 +179,7 @@ spec fn was_tried(booking: Booking) -> Bool {
 // A booked text gets one try, after the minute's receipts and decisions. The outbox refuses it if
 // the update is no longer waiting or has been texted, or if the money has gone. Only the last
 // leaves the update still awaiting its text.
-fn Week.pass_minute(edit self) {
+fn Week.advance_and_try_bookings(edit self) {
   claim @now == old @now + 1
 
   // The minute's bookings are tried once each, in the order that they were made.
@@ -191,13 +187,13 @@ fn Week.pass_minute(edit self) {
   claim Week.text_by_hand.calls.size == booked.size
   claim every booking in old @bookings { booking.at > @now or was_tried(booking) }
   claim before Week.text_by_hand(week, id) {
-    Week.step returned _
+    Week.advance_strategies returned _
       and booked.get(Week.text_by_hand.calls.size) == Booking { id, at: week.now }
   }
 
   // No booking lapses without a word, unless its update no longer needs a text.
   claim every booking in old @bookings {
-    message = @runs[0].outbox.messages[booking.id]
+    message = @console().outbox.messages[booking.id]
     if booking.at == @now and message.status == :waiting and message.texted_at is none {
       @unpaid.has(booking)
     }
@@ -206,13 +202,13 @@ fn Week.pass_minute(edit self) {
   // The money is blamed only for a booking whose minute this is, and only if it has gone.
   claim every booking in @unpaid {
     (old @unpaid).has(booking)
-      or (old @bookings).has(booking) and booking.at == @now and is_out_of_money(@runs[0], @now)
+      or (old @bookings).has(booking) and booking.at == @now and is_out_of_money(@console(), @now)
   }
 
   next = @now + 1
   due = @bookings.filter(booking => booking.at == next)
   @bookings.retain(booking => booking.at > next)
-  @step()
+  @advance_strategies()
   for i, booking in due {
     invariant @now == next and every done in due[..i] { was_tried(done) }
 
@@ -224,12 +220,12 @@ fn Week.pass_minute(edit self) {
     invariant every missed in @unpaid { (old @unpaid).has(missed) or due.has(missed) }
 
     // Once one has gone without, the money stays gone for the rest of the minute.
-    invariant @unpaid == old @unpaid or is_out_of_money(@runs[0], next)
+    invariant @unpaid == old @unpaid or is_out_of_money(@console(), next)
 
     // Its text has time to land, so only the money can stop it.
-    prove next + 1 < @runs[0].outbox.messages[booking.id].update.expires_at()
+    prove next + 1 < @console().outbox.messages[booking.id].update.expires_at()
     @text_by_hand(booking.id)
-    prove if @awaits_text(booking.id) { is_out_of_money(@runs[0], next) }
+    prove if @awaits_text(booking.id) { is_out_of_money(@console(), next) }
     if @awaits_text(booking.id) { @unpaid.push(booking) }
   }
 
@@ -242,10 +238,11 @@ spec fn is_out_of_money(run: Run, now: Minute) -> Bool {
   today.spent + 6 > today.limit
 }
 
-fn Week.step(edit self) {
+// Moves the clock on a minute, in which each strategy hears its receipts and news, and decides.
+fn Week.advance_strategies(edit self) {
   proved require every booking in @bookings { booking.at > @now + 1 }
   claim @now == old @now + 1
-  claim obeys(old @runs[0].outbox.sends, @runs[0].outbox.sends, @rules)
+  claim obeys(old @console().outbox.sends, @console().outbox.sends, @rules)
 
   // Every strategy goes through its queue in every minute, once that minute's news is in.
   claim every run in @runs {
@@ -321,7 +318,7 @@ pub fn Week.set_rules(edit self, take rules: TextingRules) {
 }
 
 pub fn Week.text_by_hand(edit self, id: Size) {
-  spec was = old @runs[0].outbox
+  spec was = old @console().outbox
   spec message = was.messages[id]
   spec today = was.budget.days[(old @now) / 1440]
 
@@ -330,8 +327,8 @@ pub fn Week.text_by_hand(edit self, id: Size) {
       and message.texted_at is none
       and @now + 1 < message.update.expires_at()
       and today.spent + 6 <= today.limit {
-    @runs[0].outbox.sends.last() is some(send)
-      and @runs[0].outbox.sends == was.sends + [send]
+    @console().outbox.sends.last() is some(send)
+      and @console().outbox.sends == was.sends + [send]
       and (send.update, send.channel, send.at) == (message.update, Channel.text, @now)
       and @texts_by_hand == old @texts_by_hand + 1
   } else {
@@ -339,11 +336,12 @@ pub fn Week.text_by_hand(edit self, id: Size) {
   }
 
   // The other strategies don't send it.
-  claim @now == old @now and every i in 1..@runs.size { identical(@runs[i], (old @runs)[i]) }
+  claim @now == old @now
+    and every i, was_run in old @runs { i == console_index or identical(@runs[i], was_run) }
 
   links = @links_at(@now)
   sent = @console().outbox.sends.size
-  @runs[Int(Strategy.learned)].send(id, :text, links, @now)
+  @runs[console_index].send(id, :text, links, @now)
   if @console().outbox.sends.size > sent { @texts_by_hand += 1 }
 }
 
