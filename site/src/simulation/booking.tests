@@ -45,7 +45,7 @@ test "the last of the money goes to the first booking, and one that's made again
   week.cancel_booking(0)
   week.book_text(0)
   week.run_until(615)
-  expect texts(week) == [(2, 615), (1, 615)] and week.bookings == []
+  expect texts(week) == [(2, 615), (1, 615)] and week.bookings.pending == []
   expect [0, 1, 2].map(id => week.unpaid_at(id)) == [some(615), none, none]
 
   // The one that went without isn't tried again.
@@ -86,7 +86,7 @@ test "a booking is dropped when its order moves on, even in its own minute" {
   var week = left_to_the_lead([(0, :packed, 600), (0, :on_the_way, each(601, 615))])
   week.book_text(0)
   week.run_until(800)
-  expect texts(week) == [] and week.texts_by_hand == 0 and week.bookings == []
+  expect texts(week) == [] and week.texts_by_hand == 0 and week.bookings.pending == []
 }
 
 test "a receipt that comes back in the booked minute is heard first" {

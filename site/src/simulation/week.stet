@@ -10,8 +10,10 @@ import ../rules/clock { Minute, day_length, days_in_week, last_minute }
 import ../rules/message { Message }
 import ../rules/outbox { Send }
 import ../rules/update { Channel, Update }
-import ./booking { Booking, booking_time, later_of_later }
+import ./booking { Booking, Bookings, awaits_text, booking_time, later_of_later }
 import ./run { Run, follows, has_same_limits, obeys }
+
+part week_bookings
 
 pub type Week {
   pub readonly city: Frozen<City>,
@@ -23,9 +25,7 @@ pub type Week {
   pub readonly demand: Demand = Demand(),
   pub readonly runs: List<Run>,
   pub readonly texts_by_hand: Size = 0,
-  pub readonly bookings: List<Booking> = [],
-  // The bookings that were dropped for lack of money, and haven't been made again.
-  unpaid: List<Booking> = [],
+  pub readonly bookings: Bookings = Bookings(),
   is_rehearsal: Bool = false,
 }
   // There's a run for each strategy, in the order that they're listed. A rehearsal has only the
@@ -61,38 +61,16 @@ pub type Week {
   // Only she changes the rules, and only her own text can go to a stage that's set to Never.
   claim every method except [set_rules] { @rules == old @rules }
   claim every method except [text_by_hand] {
-    obeys_but_for(old @bookings, old @console().outbox.sends, self)
+    obeys_but_for(old @bookings.pending, old @console().outbox.sends, self)
   }
-  // Each booking is for an update that has come in, and for a minute that's still to come.
-  claim every booking in @bookings {
-    booking.id < @console().outbox.messages.size and @now < booking.at <= @now + 15
-  }
-  // Each leaves time for its text to land.
-  claim every booking in @bookings { booking.at + 1 < @city.updates[booking.id].expires_at() }
-  // An update has one booking at a time.
-  claim every later in 0..@bookings.size {
-    every earlier in 0..later { @bookings[earlier].id != @bookings[later].id }
-  }
-  // Only she makes or cancels a booking. Otherwise each keeps its place until its minute comes.
+  // Every booking can still be tried.
+  claim @bookings.are_ahead(@now, @city.updates, @console().outbox.messages.size)
+  // Only she makes or cancels a booking.
   claim every method except [book_text, cancel_booking] {
-    @bookings == (old @bookings).filter(booking => booking.at > @now)
+    @bookings.are_what_remains(old @bookings, @now)
   }
   // Only booking an update again takes away the record that its text went unpaid.
-  claim every method except [book_text] {
-    every booking in old @unpaid { @unpaid.has(booking) }
-  }
-
-// Any text since `before` for a stage that's set to Never was booked, for just that minute.
-spec fn obeys_but_for(bookings: [Booking], before: [Send], week: Week) -> Bool {
-  sends = week.console().outbox.sends
-  every i in before.size..sends.size {
-    sends[i].channel == :push
-      or week.rules.of(sends[i].update.stage) != :never_text
-      or any booking in bookings {
-        booking.at == sends[i].at and week.city.updates.get(booking.id) == sends[i].update
-      }
-  }
-}
+  claim every method except [book_text] { @bookings.keep_unpaid(old @bookings) }
 
 spec fn count_until(updates: [Update], minute: Int) -> Int {
   updates.partition_point(it => it.created_at <= minute)
@@ -157,90 +135,26 @@ pub fn Week.run_until(edit self, minute: Int) {
 
   // However far the clock goes at once, each booking that it reaches is tried in its own minute,
   // and nothing else is texted in the lead's name.
-  claim every booking in old @bookings { booking.at > @now or was_tried(booking) }
-  claim before Week.text_by_hand(week, id) { (old @bookings).has(Booking { id, at: week.now }) }
+  claim every booking in old @bookings.pending { booking.at > @now or was_tried(booking) }
+  claim before Week.text_by_hand(week, id) {
+    (old @bookings).pending.has(Booking { id, at: week.now })
+  }
 
   while @now < min(minute, last_minute) {
     // The bookings up to now have been tried, and the rest are still there.
     invariant identical(@city, old @city)
-    invariant @bookings == (old @bookings).filter(booking => booking.at > @now)
-    invariant every booking in old @bookings { booking.at > @now or was_tried(booking) }
-    invariant obeys_but_for(old @bookings, old @console().outbox.sends, self)
+    invariant @bookings.are_what_remains(old @bookings, @now)
+    invariant every booking in old @bookings.pending { booking.at > @now or was_tried(booking) }
+    invariant obeys_but_for(old @bookings.pending, old @console().outbox.sends, self)
 
-    proof later_of_later(old @bookings, @now)
+    proof later_of_later(old @bookings.pending, @now)
     @advance_and_try_bookings()
   }
 }
 
-spec fn was_tried(booking: Booking) -> Bool {
-  any Week.text_by_hand(week, id) returned _ { id == booking.id and week.now == booking.at }
-}
-
-// A booked text gets one try, after the minute's receipts and decisions. The outbox refuses it if
-// the update is no longer waiting or has been texted, or if the money has gone. Only the last
-// leaves the update still awaiting its text.
-fn Week.advance_and_try_bookings(edit self) {
-  claim @now == old @now + 1
-
-  // The minute's bookings are tried once each, in the order that they were made.
-  spec booked = old @bookings.filter(booking => booking.at == @now + 1)
-  claim Week.text_by_hand.calls.size == booked.size
-  claim every booking in old @bookings { booking.at > @now or was_tried(booking) }
-  claim before Week.text_by_hand(week, id) {
-    Week.advance_strategies returned _
-      and booked.get(Week.text_by_hand.calls.size) == Booking { id, at: week.now }
-  }
-
-  // No booking lapses without a word, unless its update no longer needs a text.
-  claim every booking in old @bookings {
-    message = @console().outbox.messages[booking.id]
-    if booking.at == @now and message.status == :waiting and message.texted_at is none {
-      @unpaid.has(booking)
-    }
-  }
-
-  // The money is blamed only for a booking whose minute this is, and only if it has gone.
-  claim every booking in @unpaid {
-    (old @unpaid).has(booking)
-      or (old @bookings).has(booking) and booking.at == @now and is_out_of_money(@console(), @now)
-  }
-
-  next = @now + 1
-  due = @bookings.filter(booking => booking.at == next)
-  @bookings.retain(booking => booking.at > next)
-  @advance_strategies()
-  for i, booking in due {
-    invariant @now == next and every done in due[..i] { was_tried(done) }
-
-    // Of those that have been tried, each that went without is on record, and nothing else is new.
-    invariant every done in due[..i] {
-      if @awaits_text(done.id) { @unpaid.has(done) }
-    }
-
-    invariant every missed in @unpaid { (old @unpaid).has(missed) or due.has(missed) }
-
-    // Once one has gone without, the money stays gone for the rest of the minute.
-    invariant @unpaid == old @unpaid or is_out_of_money(@console(), next)
-
-    // Its text has time to land, so only the money can stop it.
-    prove next + 1 < @console().outbox.messages[booking.id].update.expires_at()
-    @text_by_hand(booking.id)
-    prove if @awaits_text(booking.id) { is_out_of_money(@console(), next) }
-    if @awaits_text(booking.id) { @unpaid.push(booking) }
-  }
-
-  // No booking is from an earlier minute, so none has been dropped untried.
-  prove every booking in old @bookings { booking.at > next or due.has(booking) }
-}
-
-spec fn is_out_of_money(run: Run, now: Minute) -> Bool {
-  today = run.outbox.budget.days[now / 1440]
-  today.spent + 6 > today.limit
-}
-
 // Moves the clock on a minute, in which each strategy hears its receipts and news, and decides.
 fn Week.advance_strategies(edit self) {
-  proved require every booking in @bookings { booking.at > @now + 1 }
+  proved require every booking in @bookings.pending { booking.at > @now + 1 }
   claim @now == old @now + 1
   claim obeys(old @console().outbox.sends, @console().outbox.sends, @rules)
 
@@ -343,46 +257,6 @@ pub fn Week.text_by_hand(edit self, id: Size) {
   sent = @console().outbox.sends.size
   @runs[console_index].send(id, :text, links, @now)
   if @console().outbox.sends.size > sent { @texts_by_hand += 1 }
-}
-
-// When a message's text is booked for. No update is texted twice, so any text ends its booking.
-pub fn Week.booked_at(self, id: Size) -> Minute? {
-  if @console().outbox.messages[id].texted_at is not none { return none }
-  @bookings.first_where(booking => booking.id == id)?.at
-}
-
-// When a message's booked text was dropped for lack of money, for as long as that still matters.
-pub fn Week.unpaid_at(self, id: Size) -> Minute? {
-  if not @awaits_text(id) { return none }
-  @unpaid.first_where(booking => booking.id == id)?.at
-}
-
-fn Week.awaits_text(self, id: Size) -> Bool {
-  message = @console().outbox.messages[id]
-  message.is_waiting() and message.texted_at is none
-}
-
-pub fn Week.book_text(edit self, id: Size) {
-  claim identical(self, Week { ..old self, bookings: @bookings, unpaid: @unpaid })
-  claim if booking_time(@console().outbox.messages[id], @now) is some(at)
-      and (old @bookings).all(booking => booking.id != id) {
-    @bookings == old @bookings + [Booking { id, at }]
-      and @unpaid == (old @unpaid).filter(booking => booking.id != id)
-  } else {
-    identical(self, old self)
-  }
-
-  if @bookings.any(booking => booking.id == id) { return }
-  at = booking_time(@console().outbox.messages[id], @now) else return
-  @bookings.push(Booking { id, at })
-  @unpaid.retain(booking => booking.id != id)
-}
-
-pub fn Week.cancel_booking(edit self, id: Size) {
-  claim identical(self, Week { ..old self, bookings: @bookings })
-  claim @bookings == (old @bookings).filter(booking => booking.id != id)
-
-  @bookings.retain(booking => booking.id != id)
 }
 
 // The page's main figure is honest. A message counts as useful just when a receipt says that it was
