@@ -244,6 +244,7 @@ pub fn Week.text_by_hand(edit self, id: Size) {
     @console().outbox.sends.last() is some(send)
       and @console().outbox.sends == was.sends + [send]
       and (send.update, send.channel, send.at) == (message.update, Channel.text, @now)
+      and @console().outbox.messages[id].texted_at == @now
       and @texts_by_hand == old @texts_by_hand + 1
   } else {
     identical(self, old self)

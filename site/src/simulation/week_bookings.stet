@@ -73,7 +73,8 @@ fn Week.advance_and_try_bookings(edit self) {
     }
 
     invariant every missed in @bookings.unpaid {
-      (old @bookings).unpaid.has(missed) or due.has(missed)
+      (old @bookings).unpaid.has(missed)
+        or (old @bookings).pending.has(missed) and missed.at == next
     }
 
     // Once one has gone without, the money stays gone for the rest of the minute.
