@@ -28,7 +28,8 @@ pub fn UnreachablePhones.new(outbox: Outbox, now: Minute) -> UnreachablePhones {
   UnreachablePhones { now, overdue }
 }
 
-// A phone that has checked in since its text is no longer unreachable.
-pub fn UnreachablePhones.has(self, phone: Size, watch: Watch) -> Bool {
+// A phone that has checked in since its text is no longer unreachable. This is inline since every
+// decision asks it.
+pub inline fn UnreachablePhones.has(self, phone: Size, watch: Watch) -> Bool {
   @overdue.any(text => text.phone == phone and not watch.online[phone].overlaps(text.sent_at, @now))
 }
