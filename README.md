@@ -52,13 +52,13 @@ The proofs cover the whole simulated week and every rehearsal, for any customers
 
 ### Proved for the console alone
 
-Each of these is told in full under "The rules".
+The rules themselves are in the next section.
 
-- **The reserve:** the console's own texts leave it, and it's nothing if all more urgent news is set to Never.
-- **The hourly trial:** the console pays for at most one text an hour to a network that isn't answering, going by every earlier text, receipt and recorded check-in.
-- **Never and Always:** the console keeps to Never. With Always it decides to text, unless the money, a hold-back, a recent push, an earlier text or the update's last minute stops it. Setting the rules changes nothing else, and the other strategies ignore a stage's rule and reserve.
-- **Bookings:** a booked text goes in its own minute and no other, and a cancelled one never goes. The order of the tries is proved too, and just when a try sends its text. Booking, cancelling and a refused try change only the bookings and the record of unpaid ones. A booking goes on that record if its minute ends with its update waiting and untexted, and stays until the update is booked again. The clock adds none to it except in its own minute, with too little money for a text.
-- **Rehearsals:** each runs on a copy, keeps to the rules and budget that it's given, stops at the clock's time, and sends no text by hand. The list of budgets, the count of unannounced orders and the budget that a target picks are proved too.
+- **The reserve is never spent** by the console's own texts, and is nothing if all more urgent news is set to Never.
+- **A network that isn't answering gets at most one text an hour** from the console, going by every earlier text, receipt and recorded check-in.
+- **The console keeps to Never.** With Always it decides to text an offline phone, unless the money, a hold-back, a recent push, an earlier text or the update's last minute stops it. Setting the rules changes nothing else, and the other strategies ignore a stage's rule and reserve.
+- **A booked text goes in its own minute and no other, and a cancelled one never goes.** Also proved are how long a booking lasts, the order of the tries, and just when a try sends its text. Booking, cancelling and a refused try change only the bookings and the record of unpaid ones. A booking goes on that record if its minute ends with its update waiting and untexted, and stays until the update is booked again. The clock adds none to it except in its own minute, with too little money for a text.
+- **A rehearsal can't change the real week,** since it runs on a copy. It keeps to the rules and the budget that it's given, stops at the clock's time, and sends no text by hand. The list of budgets, the count of unannounced orders and the budget that a target picks are proved too.
 
 ### Only tested
 
@@ -89,7 +89,7 @@ The proofs take as given the price of a text, and each stage's lifetime and urge
 ### The two hold-backs
 
 - **A phone is unreachable** once a text to it has had no receipt for five minutes. The console then holds back other texts to that phone, until half an hour after that one was sent or until the phone checks in.
-- **A network is not answering** once it has three unanswered texts, whether or not it's quiet. A text is unanswered if it went in a minute after the network was last heard from. Each counts at once.
+- **A network is not answering** once it has three unanswered texts, whether or not it's quiet. A text is unanswered if the network hasn't been heard from in its minute or since. Each counts at once.
 - **A network is heard from** when one of its phones checks in, or a receipt confirms a message for one of them. A second receipt for the same message confirms nothing, so it doesn't count.
 - **A network that's not answering gets only a trial,** once 60 minutes have passed since the last text to it. The trial is the first text that the console would otherwise have paid for, so the reserve applies. Texts resume in the very minute that the network is heard from.
 - **A phone's queue gives the next trial** for a text that's waiting for one. News that the console wouldn't pay for anyway keeps its own reason.
@@ -102,7 +102,7 @@ The proofs take as given the price of a text, and each stage's lifetime and urge
 
 ### Rehearsals
 
-- **A rehearsal** runs a copy of the console from Monday 00:00 to the clock's time, with your draft of the rules and one budget throughout, and without the texts by hand. There's one for each ₦300 up to ₦1,800, and one for the current budget, even if that's ₦0.
+- **A rehearsal** runs the console from Monday 00:00 to the clock's time, with your draft of the rules and one budget throughout, and without the texts by hand. There's one for each ₦300 up to ₦1,800, and one for the current budget, even if that's ₦0.
 - **It has each outage as it really ran.** So it misses the minute in which the outage was started, and includes the minute in which it was ended by hand.
 - **Wasted** is the cost of texts whose update is no longer waiting, and didn't count as in time by text. **Unannounced** is how many orders have reached "Delivered" with neither urgent update counted as in time. A slow receipt can still lower either.
 - **The figures come all at once,** and show "…" until then. If the browser can't start a worker, the table says that they couldn't be run.
